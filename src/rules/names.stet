@@ -1,0 +1,19 @@
+// The names of machines, products and reels.
+pub module
+
+import unicode
+
+// Operators match these against labels, so a name can't hold what a sheet wouldn't show.
+pub type Name = Text
+  where is_name(it), "can't be blank, begin or end with a space, or hold a control character"
+
+fn is_name(text: Str) -> Bool {
+  not text.is_empty()
+    and unicode.trim(text) == text
+    and not text.chars.any(char => char.is_unsafe_to_print())
+}
+
+test "a name is one line of text, with no space at either end" {
+  expect is_name(each("M1", "10k 0402", "Bestückung/2"))
+  expect not is_name(each("", " ", " M1", "M1\u{a0}", "a\nb", "a\tb", "\u{1b}[2J"))
+}
