@@ -12,7 +12,11 @@ pub type Layout { pub readonly banks: Banks, pub readonly feeders: Map<Slot, Fee
     every b, second in @feeders { a == b or not overlap(a, first.width, b, second.width) }
   }
 
-pub type SlotRefusal = no_such_slot(Slot, Banks) | straddles_bank(Slot) | taken(Slot, Feeder)
+pub type SlotRefusal =
+  | no_such_slot(Slot, Banks)
+  | straddles_bank(Slot)
+  | taken(Slot, Feeder)
+  | empty(Slot)
 
 pub fn Layout.new(take banks: Banks) -> Layout {
   claim result.banks == old banks and result.feeders.is_empty()
@@ -20,10 +24,12 @@ pub fn Layout.new(take banks: Banks) -> Layout {
   Layout { banks, feeders: Map() }
 }
 
-// Whether a feeder would lie in a bank and share no slot with another.
-pub spec fn Layout.has_room(self, start: Slot, width: Width) -> Bool {
-  lies_in_a_bank(@banks, start, width)
-    and every other, feeder in @feeders { not overlap(start, width, other, feeder.width) }
+// Whether a feeder would lie in a bank and share no slot with another. A feeder that's being moved
+// from the slot `leaving` isn't in its own way.
+pub spec fn Layout.has_room(self, start: Slot, width: Width, leaving: Slot?) -> Bool {
+  lies_in_a_bank(@banks, start, width) and every other, feeder in @feeders {
+    other == leaving or not overlap(start, width, other, feeder.width)
+  }
 }
 
 // Returns the first slot of the feeder that takes up `slot`.
@@ -43,7 +49,7 @@ pub fn Layout.start_of(self, slot: Slot) -> Slot? {
 }
 
 pub fn Layout.assign(edit self, start: Slot, feeder: Feeder) fails SlotRefusal {
-  claim succeeds == (old self).has_room(start, feeder.width)
+  claim succeeds == (old self).has_room(start, feeder.width, none)
   claim if fails { identical(self, old self) }
   claim if succeeds {
     @feeders.get(start) == feeder and not (old @feeders).has(start)
@@ -55,18 +61,62 @@ pub fn Layout.assign(edit self, start: Slot, feeder: Feeder) fails SlotRefusal {
 
   claim @banks == old @banks
 
-  @check_room(start, feeder.width)
+  @check_room(start, feeder.width, leaving: none)
   @feeders[start] = feeder
 }
 
-fn Layout.check_room(self, start: Slot, width: Width) {
-  claim succeeds == @has_room(start, width)
+// Removes the feeder that takes up `slot`, which may be either slot of a double-width one.
+pub fn Layout.remove(edit self, slot: Slot) fails SlotRefusal {
+  claim succeeds == ((old self).start_of(slot) is not none)
+  claim if fails { identical(self, old self) }
+  claim if (old self).start_of(slot) is some(start) {
+    not @feeders.has(start) and every other: Slot {
+      other == start or @feeders.get(other) == (old @feeders).get(other)
+    }
+  }
+
+  claim @banks == old @banks
+
+  start = @find(slot)
+  _ = @feeders.swap_remove(start)
+}
+
+// Moves the feeder that takes up `slot`, so that it starts at `to`.
+pub fn Layout.move(edit self, slot: Slot, to: Slot) fails SlotRefusal {
+  claim succeeds
+    == ((old self).start_of(slot) is some(start)
+      and (old self).has_room(to, (old @feeders)[start].width, start))
+  claim if fails { identical(self, old self) }
+  claim if succeeds and (old self).start_of(slot) is some(start) {
+    @feeders.get(to) == (old @feeders).get(start)
+      and (start == to or (not @feeders.has(start) and not (old @feeders).has(to)))
+      and every other: Slot {
+        other == start or other == to or @feeders.get(other) == (old @feeders).get(other)
+      }
+  }
+
+  claim @banks == old @banks
+
+  start = @find(slot)
+  feeder = @feeders[start]
+  @check_room(to, feeder.width, leaving: start)
+  _ = @feeders.swap_remove(start)
+  @feeders[to] = feeder
+}
+
+fn Layout.find(self, slot: Slot) -> Slot {
+  @check_exists(slot)
+  @start_of(slot) else fail SlotRefusal.empty(slot)
+}
+
+fn Layout.check_room(self, start: Slot, width: Width, leaving: Slot?) {
+  claim succeeds == @has_room(start, width, leaving)
 
   @check_exists(start)
-  @check_free(start)
+  @check_free(start, leaving)
   if width is :double {
     if start.number == @banks[start.bank - 1] { fail SlotRefusal.straddles_bank(start) }
-    @check_free(Slot { ..start, number: start.number + 1 })
+    @check_free(Slot { ..start, number: start.number + 1 }, leaving)
   }
 }
 
@@ -76,6 +126,8 @@ fn Layout.check_exists(self, slot: Slot) {
   }
 }
 
-fn Layout.check_free(self, slot: Slot) {
-  if @start_of(slot) is some(start) { fail SlotRefusal.taken(slot, @feeders[start]) }
+fn Layout.check_free(self, slot: Slot, leaving: Slot?) {
+  if @start_of(slot) is some(start) and start != leaving {
+    fail SlotRefusal.taken(slot, @feeders[start])
+  }
 }

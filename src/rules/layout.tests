@@ -28,3 +28,32 @@ test "a slot outside the banks is refused" {
   var layout = Layout.new([4, 2])
   expect layout.assign(each(at(1, 5), at(2, 3), at(3, 1)), single("A")) fails :no_such_slot(_, _)
 }
+
+test "either slot of a double-width feeder removes it" {
+  var layout = Layout.new([4])
+  layout.assign(at(1, 1), single("A"))
+  layout.assign(at(1, 2), double("B"))
+  expect layout.remove(at(1, 4)) fails :empty(_)
+
+  layout.remove(at(1, each(2, 3)))
+  expect layout.feeders == Map.of_pairs([(at(1, 1), single("A"))])
+}
+
+test "a feeder may move into a slot that it's leaving" {
+  var layout = Layout.new([4])
+  layout.assign(at(1, 2), double("A"))
+  to = at(1, each(1, 2, 3))
+  layout.move(at(1, each(2, 3)), to)
+  expect layout.feeders == Map.of_pairs([(to, double("A"))])
+}
+
+test "a feeder stays where it is if its move is refused" {
+  var layout = Layout.new([4, 4])
+  layout.assign(at(1, 1), double("A"))
+  layout.assign(at(2, 2), single("B"))
+  expect layout.move(at(1, 1), at(1, 4)) fails :straddles_bank(_)
+  expect layout.move(at(1, 1), at(2, 1)) fails :taken(_, _)
+  expect layout.move(at(1, 1), at(3, 1)) fails :no_such_slot(_, _)
+  expect layout.move(at(1, 3), at(2, 4)) fails :empty(_)
+  expect layout.feeders == Map.of_pairs([(at(1, 1), double("A")), (at(2, 2), single("B"))])
+}
