@@ -1,0 +1,82 @@
+// Keeps the layouts in a folder, as a journal of the changes that made them. Each record holds one
+// whole edit, and a record that a crash cut short is dropped, so an edit is never half saved.
+pub module
+
+import bytes { Bytes }
+import error
+import io
+import rules/floor { Change, Floor }
+import server/wal
+
+const journal_name = "journal"
+
+data Record { changes: List<Change> }
+
+Record is Bytes { is_saved = true }
+
+// An open edit. Its changes are tried on a draft, which nobody else sees unless it's committed.
+// Other edits and reads of the folder wait until it's finished.
+pub unique type Edit {
+  log: wal.BlockingLog,
+  lock: io.Lock,
+  pub readonly draft: Floor,
+  changes: List<Change> = [],
+} must finish
+
+// Opens an edit of the layouts in `folder`, which is made if it's missing.
+pub fn begin(folder: Path) -> Edit {
+  io.make_folders(folder)
+  lock = io.lock("{folder}/")
+  var draft = Floor.new()
+  log = wal.open_blocking(folder, journal_name, record => replay(edit draft, record))
+  Edit { log, lock, draft }
+}
+
+// Adds a change to the edit, unless the rules refuse it.
+pub fn Edit.apply(edit self, take change: Change) {
+  claim @changes == if succeeds { old @changes + [old change] } else { old @changes }
+
+  @draft.apply(change)
+  @changes.push(change)
+}
+
+// Returns once the edit's changes are safe on disk.
+pub fn Edit.commit(take self) {
+  claim if succeeds { wal.BlockingLog.append returned _ }
+
+  Edit { log, lock, draft: _, changes } = take self
+  var open_log = log
+  open_log.append(bytes.encode(Record { changes }))
+  _ = take open_log
+  _ = take lock
+}
+
+pub fn Edit.cancel(take self) uses nothing { Edit { .. } = take self }
+
+// Returns the layouts as the last committed edit left them. It needs no permission to write.
+pub fn read(folder: Path) -> Floor {
+  var floor = Floor.new()
+  _lock = io.lock("{folder}/", shared: true) catch io.Error { reason: :missing, .. } {
+    return floor
+  }
+
+  wal.read(
+    folder,
+    journal_name,
+    record => replay(edit floor, record),
+  ) catch error.Error { cause: :missing, .. } {
+    return Floor.new()
+  }
+
+  floor
+}
+
+// A saved change goes through the same rules as a new one, so no file can yield a bad layout.
+fn replay(edit floor: Floor, saved: [u8]) -> Bool {
+  record = bytes.try_decode<Record>(saved) else return false
+  for change in record.changes {
+    floor.apply(change) catch _ { return false }
+  }
+
+  true
+}
