@@ -1,0 +1,34 @@
+// The setup sheet that an operator follows.
+import unicode
+import rules/floor { LayoutId }
+import rules/layout { Layout }
+import rules/slots { Slot }
+
+// Lists every slot in order. Empty ones are there too, so that a feeder left in one gets noticed.
+pub fn setup_sheet(id: LayoutId, layout: Layout) -> Text {
+  var rows: List<List<Text>> = [["Bank", "Slots", "Feeder", "Reel"]]
+  starts_by_bank = layout.feeders.keys().group_by(start => start.bank)
+  for index, size in layout.banks {
+    bank = index + 1
+    starts: List<Slot> = starts_by_bank.get(bank) else []
+    var listed = 0  // The bank's slots up to this one are on the sheet.
+    for start in starts.sorted_by(slot => slot.number) {
+      feeder = layout.feeders[start]
+      if listed < start.number - 1 { rows.push(empty_row(bank, listed + 1, start.number - 1)) }
+      listed = start.number - 1 + feeder.width.slots
+      rows.push(["{bank}", span(start.number, listed), feeder.width.name, feeder.reel])
+    }
+
+    if listed < size { rows.push(empty_row(bank, listed + 1, size)) }
+  }
+
+  "Setup sheet for {id.product} on {id.machine}\n\n" + unicode.format_table(rows, [])
+}
+
+fn empty_row(bank: Int, first: Int, last: Int) -> List<Text> {
+  ["{bank}", span(first, last), "empty"]
+}
+
+fn span(first: Int, last: Int) -> Text {
+  if first == last { "{first}" } else { "{first}-{last}" }
+}
