@@ -6,4 +6,4 @@ folder src/command trusted
 
 // All that this program may access. If its code needs more, stet check says what to add.
 limits src/main.stet
-  may read args
+  may edit $--data, data

@@ -1,81 +1,82 @@
-// These tests run the real main on a simulated machine. Add your spec's examples here.
-import tasks
-import server/scenarios { CommandResult, check_concurrent, run_command, start_command }
+// These tests run the real main on a simulated machine.
+import server/scenarios { CommandResult, run_command }
 
-// Runs a test's commands on a machine that starts with these files.
-fn with_tool(scene: fn()) {
-  scenarios.run(main, autostart: false, files: [("in", "a\nb\n")], scene)
+fn succeeds(arguments: Str) { expect run_command(arguments) == CommandResult {} }
+
+fn is_refused(arguments: Str, message: Str) {
+  expect run_command(arguments) == CommandResult { exit_code: 1, stderr: "feeders: {message}\n" }
 }
 
-// Commands that may run at the same time on the same files. List every command that writes, and one
-// that reads. The test pauses one command at each of its file operations in turn, and runs the
-// other meanwhile. If two runs never share a file, delete this table and its test.
-table Concurrent | arguments: Str {
-  read           | "in"
+// The first change in a folder says that it has started a journal there.
+fn starts_journal(arguments: Str, folder: Str = "data") {
+  note = "journal: layouts wasn't in {folder}, so a new empty one was created there\n"
+  expect run_command(arguments) == CommandResult { stderr: note }
 }
 
-test "two commands at once act as if one ran after the other" (
-  first: Concurrent,
-  second: Concurrent,
-) with scenarios {
-  // `busy` lists the messages with which a command refuses to run beside another on purpose.
-  with_tool(() => check_concurrent(first.arguments, second.arguments, busy: ["it's busy"]))
-}
-
-// A test like this one suits a command that writes files. It tries a kill, a power loss and a
-// failing disk at each of the command's file operations, and then runs the command again. `reads`
-// are commands that print the state. Without them, it compares the files.
-//
-//   test "whatever fails, the state is the old one or the new one" with scenarios {
-//     with_tool(() => check_all_or_nothing("append in c", reads: ["show c"]))
-//   }
-
-// The generated input uses only a few words, so that the same word often appears more than once.
-table Word | text: Str {
-  a        | "a"
-  b        | "b"
-  blank    | ""
-}
-
-// Replace this with a model of your spec: work out the answer in a slow and obvious way, and
-// compare the whole output.
-test "matches a simple model" (words: List<Word>, ends_with_newline: Bool) with scenarios {
-  var input = words.map(word => word.text).join("\n")
-  if ends_with_newline { input += "\n" }
-  expected = input  // Compute this from `words`, as the spec describes.
-  with_tool(() => {
-    expect run_command("", input: input) == CommandResult { stdout: expected }
+// Runs a test's commands on a machine where M1 has a radio layout with two feeders.
+fn with_radio(scene: fn()) {
+  scenarios.run(main, autostart: false, () => {
+    starts_journal("create M1 radio --banks 4,4")
+    succeeds("assign M1 radio 1:1 R1")
+    succeeds("assign M1 radio 1:2 J4 --double")
+    scene()
   })
 }
 
-// Changes one byte of a valid input, or truncates the input there. A loop that stops making
-// progress runs into the limits and fails this test.
-test "damaged input doesn't hang the program" (position: u16, new_byte: u8?) {
-  var input = copy "a\nb\n".bytes  // Use an input that has every part of your format in it.
-  index = Int(position) % input.size
-  if new_byte is some(byte) { input[index] = byte } else { input.truncate(index) }
-  _ = tasks.isolated(
-    limits: tasks.Limits { cpu: :total(1s), memory: 1 << 28 },
-    () => sample.process(input).size,
-  )
-}
+const radio_sheet = """
+  Setup sheet for radio on M1
 
-// Write one line for each case. Keep long output in a file:
-// `const expected: [u8] = embed "../test/a.out"`.
-test "the spec's examples, and each exit code" with scenarios {
-  with_tool(() => {
-    expect run_command("in") == CommandResult { stdout: "a\nb\n" }
-    expect run_command("x")
-      == CommandResult { exit_code: 2, stderr: "program: \"x\": no such file or folder\n" }
-    expect run_command("--help").stdout.contains("usage")
+  Bank  Slots  Feeder  Reel
+  1     1      single  R1
+  1     2-3    double  J4
+  1     4      empty
+  2     1-4    empty
+
+  """
+
+test "the sheet shows the reels that earlier runs assigned" with scenarios {
+  with_radio(() => {
+    expect run_command("sheet M1 radio") == CommandResult { stdout: radio_sheet }
   })
 }
 
-// To choose another code, print with `io.write_stdout`.
-test "a reader that goes away ends the tool with 141" with scenarios {
-  with_tool(() => {
-    process = start_command("in")
-    process.close_output()
-    expect process.wait_for_exit(1m) == 141
+test "a refusal says why, and changes nothing" with scenarios {
+  with_radio(() => {
+    is_refused("assign M1 radio 1:3 X", "slot 1:3 is taken by the double-width feeder with J4")
+    is_refused(
+      "assign M1 radio 1:4 X --double",
+      "a double-width feeder can't start at 1:4, the last slot of its bank",
+    )
+    is_refused("assign M1 radio 1:5 X", "there's no slot 1:5: bank 1 has 4 slots")
+    is_refused("assign M1 radio 3:1 X", "there's no slot 3:1: the machine has 2 banks")
+    is_refused("assign M1 clock 1:1 X", "M1 has no layout for clock")
+    is_refused("sheet M2 radio", "M2 has no layout for radio")
+    is_refused("create M1 radio --banks 4,4", "M1 already has a layout for radio")
+    is_refused("create M1 clock --banks 8", "M1 has banks of 4,4 slots, not 8")
+    expect run_command("sheet M1 radio").stdout == radio_sheet
+  })
+}
+
+test "a malformed command line exits with 2" with scenarios {
+  with_radio(() => {
+    for arguments in [
+      "create M2 radio",
+      "create M2 radio --banks 4,0",
+      "create M2 radio --banks 4,",
+      "create '' radio --banks 4",
+      "assign M1 radio 4 X",
+      "assign M1 radio 1:0 X",
+      "assign M1 radio 1:4 'X\nY'",
+    ] {
+      expect run_command(arguments).exit_code == 2
+    }
+  })
+}
+
+test "each folder has its own layouts" with scenarios {
+  with_radio(() => {
+    is_refused("--data other assign M1 radio 1:4 X", "M1 has no layout for radio")
+    starts_journal("--data other create M1 radio --banks 9", "other")
+    expect run_command("sheet M1 radio").stdout == radio_sheet
   })
 }

@@ -8,7 +8,7 @@ import io
 import rules/floor { Change, Floor }
 import server/wal
 
-const journal_name = "journal"
+const journal_name = "layouts"
 
 data Record { changes: List<Change> }
 
@@ -22,6 +22,9 @@ pub unique type Edit {
   pub readonly draft: Floor,
   changes: List<Change> = [],
 } must finish
+
+// The disk failed in such a way that the next run may find the edit, whole, or may not.
+pub data InDoubt { cause: error.Error }
 
 // Opens an edit of the layouts in `folder`, which is made if it's missing.
 pub fn begin(folder: Path) -> Edit {
@@ -46,12 +49,24 @@ pub fn Edit.commit(take self) {
 
   Edit { log, lock, draft: _, changes } = take self
   var open_log = log
-  open_log.append(bytes.encode(Record { changes }))
-  _ = take open_log
-  _ = take lock
+  open_log.append(bytes.encode(Record { changes })) catch e {
+    if e.had_no_effect() { fail e }
+    fail InDoubt { cause: e }
+  }
+
+  close(open_log, lock)
 }
 
-pub fn Edit.cancel(take self) uses nothing { Edit { .. } = take self }
+pub fn Edit.cancel(take self) uses nothing {
+  Edit { log, lock, .. } = take self
+  close(log, lock)
+}
+
+// The log goes first, or the next run could get the lock and find the log still open.
+fn close(take log: wal.BlockingLog, take lock: io.Lock) {
+  _ = take log
+  _ = take lock
+}
 
 // Returns the layouts as the last committed edit left them. It needs no permission to write.
 pub fn read(folder: Path) -> Floor {

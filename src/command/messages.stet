@@ -1,0 +1,30 @@
+// How a refusal is put to the engineer.
+import rules/floor { LayoutRefusal }
+import rules/layout { SlotRefusal }
+import ./options { BankSizes }
+
+pub fn for_slot(refusal: SlotRefusal) -> Text {
+  match refusal {
+    :no_such_slot(slot, banks) => match banks.get(slot.bank - 1) {
+      some(size) => "there's no slot {slot}: bank {slot.bank} has {size.with_noun("slot", "slots")}"
+      none => "there's no slot {slot}: the machine has {banks.size.with_noun("bank", "banks")}"
+    }
+    :straddles_bank(slot) =>
+      "a double-width feeder can't start at {slot}, the last slot of its bank"
+    :taken(slot, feeder) =>
+      "slot {slot} is taken by the {feeder.width.name}-width feeder with {feeder.reel}"
+    :empty(slot) => "slot {slot} is empty"
+  }
+}
+
+pub fn for_layout(refusal: LayoutRefusal) -> Text {
+  match refusal {
+    :no_such_layout(id) => "{id.machine} has no layout for {id.product}"
+    :already_exists(id) => "{id.machine} already has a layout for {id.product}"
+    :other_banks(machine, has, wanted) =>
+      "{machine} has banks of {BankSizes { sizes: has }} slots, not {BankSizes { sizes: wanted }}"
+    :copy_onto_itself(id) => "the layout is already on {id.machine}, so name another machine"
+    :has_feeders(id) =>
+      "the layout for {id.product} on {id.machine} still has feeders, so it takes --force"
+  }
+}

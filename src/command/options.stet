@@ -1,0 +1,43 @@
+// The command line.
+import cli
+import rules/names { Name }
+import rules/slots { Banks, Positive, Slot }
+
+// Keeps a feeder layout for each machine and product. A slot is written BANK:SLOT, such as 2:7.
+pub data Options {
+  data: cli.File?,  // the folder that holds the layouts (default: ./data)
+  command: Command,
+}
+
+pub Options is cli.Cli { data as "--data FOLDER", command as "COMMAND" }
+
+pub type Command =
+  | create(machine: Name, product: Name, Create)                          // start an empty layout
+  | assign(machine: Name, product: Name, slot: Slot, reel: Name, Assign)  // put a reel in a slot
+  | sheet(machine: Name, product: Name)                                   // print the setup sheet
+
+pub data Create {
+  banks: BankSizes,  // how many slots each of the machine's banks has, such as 20,20,12
+}
+
+pub data Assign {
+  double: Bool,  // use a double-width feeder, which also takes the next slot
+}
+
+pub Create is cli.Cli { banks as "--banks SIZES" }
+
+pub data BankSizes { sizes: Banks }
+
+pub BankSizes is Shown {
+  fn text(self) -> Text { @sizes.map(size => "{size}").join(",") }
+}
+
+pub BankSizes is FromText {
+  misfit = "must be each bank's number of slots, such as 20,20,12"
+
+  fn read(text: Str) -> BankSizes? {
+    var sizes = List<Positive>()
+    for digits in text.split(',') { sizes.push(try slots.read_positive(digits)) }
+    BankSizes { sizes: try Banks.of(sizes) }
+  }
+}

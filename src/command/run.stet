@@ -1,0 +1,76 @@
+// Carries out one command, and chooses its exit code.
+pub module
+
+import cli
+import error
+import io
+import system
+import rules/floor { Change, Floor, LayoutId, LayoutRefusal }
+import rules/layout { SlotRefusal }
+import rules/slots { Feeder }
+import storage/journal
+import ./messages
+import ./options { Command, Options }
+import ./sheet
+
+const exit_refused: u8 = 1
+const exit_io_failed: u8 = 3
+
+pub fn from_command_line() -> u8 {
+  given = cli.read<Options>("feeders") catch e { return cli.report(e) }
+  folder: Path = given.data?.path() else "data"
+  carry_out(folder, given.command) catch failure {
+    return match failure {
+      SlotRefusal(refusal) => report(exit_refused, messages.for_slot(refusal))
+      LayoutRefusal(refusal) => report(exit_refused, messages.for_layout(refusal))
+      journal.InDoubt(doubt) => report(
+        exit_io_failed,
+        "the change may or may not be saved, so check the sheet: {doubt.cause.operator_message()}",
+      )
+      error.Error(e) => report(exit_io_failed, e.operator_message())
+      io.Error(e) => report(exit_io_failed, "{e}")
+    }
+  }
+
+  0
+}
+
+fn carry_out(folder: Path, command: Command) {
+  match command {
+    :create(machine, product, create) =>
+      save(folder, :create(LayoutId { machine, product }, create.banks.sizes))
+    :assign(machine, product, slot, reel, assign) => {
+      feeder = Feeder { reel, width: if assign.double { :double } else { :single } }
+      save(folder, :assign(LayoutId { machine, product }, slot, feeder))
+    }
+    :sheet(machine, product) => {
+      id = LayoutId { machine, product }
+      saved = journal.read(folder)
+      io.write_stdout(sheet.setup_sheet(id, saved.layout(id)))
+    }
+  }
+}
+
+fn save(folder: Path, change: Change) {
+  // A change is reported as done only once it's committed, and a refused one is never committed.
+  claim if succeeds { journal.Edit.commit returned _ }
+  claim before journal.Edit.commit(_) { journal.Edit.apply returned _ }
+
+  // Refuse early if there's no folder, so that a mistyped --data doesn't leave one behind.
+  if not io.exists(folder) {
+    var nothing_saved = Floor.new()
+    nothing_saved.apply(change)
+  }
+
+  var open = journal.begin(folder)
+  open.apply(change) catch refusal {
+    open.cancel()
+    fail refusal
+  }
+
+  open.commit()
+}
+
+fn report(exit_code: u8, message: Str) -> u8 {
+  io.report(exit_code, "feeders: {system.unquoted_line(message)}")
+}
