@@ -80,3 +80,62 @@ test "each folder has its own layouts" with scenarios {
     expect run_command("sheet M1 radio").stdout == radio_sheet
   })
 }
+
+test "feeders are moved and removed by either of their slots" with scenarios {
+  with_radio(() => {
+    is_refused(
+      "move M1 radio 1:2 1:4",
+      "a double-width feeder can't start at 1:4, the last slot of its bank",
+    )
+    is_refused("move M1 radio 1:2 1:1", "slot 1:1 is taken by the single-width feeder with R1")
+    is_refused("remove M1 radio 1:4", "slot 1:4 is empty")
+    succeeds("move M1 radio 1:3 2:3")
+    succeeds("remove M1 radio 1:1")
+    expect run_command("sheet M1 radio").stdout == """
+      Setup sheet for radio on M1
+
+      Bank  Slots  Feeder  Reel
+      1     1-4    empty
+      2     1-2    empty
+      2     3-4    double  J4
+
+      """
+  })
+}
+
+test "a layout is copied to a sister machine" with scenarios {
+  with_radio(() => {
+    succeeds("copy M1 radio M2")
+    expect run_command("sheet M2 radio").stdout == radio_sheet.replace("M1", "M2")
+
+    succeeds("remove M2 radio 1:1")
+    is_refused("copy M1 radio M2", "M2 already has a layout for radio")
+    succeeds("copy M1 radio M2 --replace")
+    expect run_command("sheet M2 radio").stdout == radio_sheet.replace("M1", "M2")
+
+    succeeds("create M3 clock --banks 8")
+    is_refused("copy M1 radio M3", "M3 has banks of 8 slots, not 4,4")
+    is_refused("copy M1 radio M1", "the layout is already on M1, so name another machine")
+  })
+}
+
+test "layouts are listed in order, until they're deleted" with scenarios {
+  with_radio(() => {
+    succeeds("create M0 radio --banks 12")
+    succeeds("create M1 clock --banks 4,4")
+    expect run_command("list").stdout == """
+      Machine  Product  Banks  Feeders
+      M0       radio    12     0
+      M1       clock    4,4    0
+      M1       radio    4,4    2
+
+      """
+
+    is_refused(
+      "delete M1 radio",
+      "the layout for radio on M1 still has feeders, so it takes --force",
+    )
+    for layout in ["M1 radio --force", "M1 clock", "M0 radio"] { succeeds("delete {layout}") }
+    expect run_command("list") == CommandResult { stdout: "There are no layouts.\n" }
+  })
+}

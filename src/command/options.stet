@@ -12,9 +12,24 @@ pub data Options {
 pub Options is cli.Cli { data as "--data FOLDER", command as "COMMAND" }
 
 pub type Command =
-  | create(machine: Name, product: Name, Create)                          // start an empty layout
-  | assign(machine: Name, product: Name, slot: Slot, reel: Name, Assign)  // put a reel in a slot
-  | sheet(machine: Name, product: Name)                                   // print the setup sheet
+  // start an empty layout
+  | create(machine: Name, product: Name, Create)
+  // put a reel in a slot
+  | assign(machine: Name, product: Name, slot: Slot, reel: Name, Assign)
+  // move the feeder in FROM, to start at TO
+  | move(machine: Name, product: Name, from: Slot, to: Slot)
+  // take a feeder out
+  | remove(machine: Name, product: Name, slot: Slot)
+  // copy a layout to a sister machine
+  | copy_to(machine: Name, product: Name, sister: Name, CopyTo)
+  // delete a layout
+  | delete(machine: Name, product: Name, Delete)
+  // print the setup sheet
+  | sheet(machine: Name, product: Name)
+  // list the layouts
+  | list
+
+pub Command is cli.Cli { copy_to as "copy" }
 
 pub data Create {
   banks: BankSizes,  // how many slots each of the machine's banks has, such as 20,20,12
@@ -22,6 +37,14 @@ pub data Create {
 
 pub data Assign {
   double: Bool,  // use a double-width feeder, which also takes the next slot
+}
+
+pub data CopyTo {
+  replace: Bool,  // overwrite the sister's layout for this product
+}
+
+pub data Delete {
+  force: Bool,  // delete it even if it has feeders
 }
 
 pub Create is cli.Cli { banks as "--banks SIZES" }

@@ -43,6 +43,16 @@ fn carry_out(folder: Path, command: Command) {
       feeder = Feeder { reel, width: if assign.double { :double } else { :single } }
       save(folder, :assign(LayoutId { machine, product }, slot, feeder))
     }
+    :move(machine, product, from, to) =>
+      save(folder, :move(LayoutId { machine, product }, from, to))
+    :remove(machine, product, slot) => save(folder, :remove(LayoutId { machine, product }, slot))
+    :copy_to(machine, product, sister, copy_to) => {
+      original = LayoutId { machine, product }
+      save(folder, :copy_to(LayoutId { machine: sister, product }, original, copy_to.replace))
+    }
+    :delete(machine, product, delete) =>
+      save(folder, :delete(LayoutId { machine, product }, delete.force))
+    :list => io.write_stdout(sheet.layout_list(journal.read(folder)))
     :sheet(machine, product) => {
       id = LayoutId { machine, product }
       saved = journal.read(folder)

@@ -1,8 +1,9 @@
-// The setup sheet that an operator follows.
+// What the command prints: the setup sheet that an operator follows, and the list of layouts.
 import unicode
-import rules/floor { LayoutId }
+import rules/floor { Floor, LayoutId }
 import rules/layout { Layout }
 import rules/slots { Slot }
+import ./options { BankSizes }
 
 // Lists every slot in order. Empty ones are there too, so that a feeder left in one gets noticed.
 pub fn setup_sheet(id: LayoutId, layout: Layout) -> Text {
@@ -31,4 +32,20 @@ fn empty_row(bank: Int, first: Int, last: Int) -> List<Text> {
 
 fn span(first: Int, last: Int) -> Text {
   if first == last { "{first}" } else { "{first}-{last}" }
+}
+
+pub fn layout_list(floor: Floor) -> Text {
+  if floor.layouts.is_empty() { return "There are no layouts.\n" }
+  var rows: List<List<Text>> = [["Machine", "Product", "Banks", "Feeders"]]
+  for id in floor.layouts.keys().sorted_by(id => (id.machine[..], id.product[..])) {
+    layout = floor.layouts[id]
+    rows.push([
+      id.machine,
+      id.product,
+      "{BankSizes { sizes: layout.banks }}",
+      "{layout.feeders.size}",
+    ])
+  }
+
+  unicode.format_table(rows, [])
 }
