@@ -5,10 +5,14 @@ pub module
 import bytes { Bytes }
 import error
 import io
-import rules/floor { Change, Floor }
+import rules/floor { Change, Floor, LayoutId }
+import rules/layout { Layout }
 import server/wal
 
 const journal_name = "layouts"
+
+// Every run replays the journal, so it's compacted after a few hundred changes.
+const checkpoint_bytes = 16 * 1024
 
 data Record { changes: List<Change> }
 
@@ -47,12 +51,20 @@ pub fn Edit.apply(edit self, take change: Change) {
 pub fn Edit.commit(take self) {
   claim if succeeds { wal.BlockingLog.append returned _ }
 
-  Edit { log, lock, draft: _, changes } = take self
+  // The draft reaches a checkpoint only after its changes have been journaled.
+  claim before wal.BlockingLog.checkpoint_if_due(_, _) { wal.BlockingLog.append returned _ }
+
+  Edit { log, lock, draft, changes } = take self
   var open_log = log
   open_log.append(bytes.encode(Record { changes })) catch e {
     if e.had_no_effect() { fail e }
     fail InDoubt { cause: e }
   }
+
+  open_log.set_checkpoint_size(checkpoint_bytes)
+  open_log.checkpoint_if_due(put => {
+    for id, layout in draft.layouts { put(bytes.encode(snapshot(id, layout))) }
+  })
 
   close(open_log, lock)
 }
@@ -84,6 +96,13 @@ pub fn read(folder: Path) -> Floor {
   }
 
   floor
+}
+
+// The changes that build a layout from nothing.
+fn snapshot(id: LayoutId, layout: Layout) -> Record {
+  var changes: List<Change> = [:create(id, layout.banks)]
+  for start, feeder in layout.feeders { changes.push(:assign(id, start, feeder)) }
+  Record { changes }
 }
 
 // A saved change goes through the same rules as a new one, so no file can yield a bad layout.

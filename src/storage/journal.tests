@@ -1,5 +1,4 @@
 import system { FakeDisk }
-import rules/floor { LayoutId }
 import rules/slots { Feeder, Positive, Slot }
 
 with Fs, Disk, FileInfo, FileControl = FakeDisk.new()
@@ -42,4 +41,22 @@ test "a record that breaks the rules isn't replayed" {
   var floor = Floor.new()
   expect not replay(edit floor, "not a record")
   expect not replay(edit floor, bytes.encode(Record { changes: [:create(radio, [4]), assign(4)] }))
+}
+
+test "checkpoints keep the files small, and every layout as it was" {
+  sister = LayoutId { machine: "M2", product: "radio" }
+  emptied = LayoutId { machine: "M3", product: "clock" }
+  edit_with([:create(radio, [6, 2]), assign(1), assign(5), :create(emptied, [9])]).commit()
+  edit_with([:copy_to(sister, radio, false), assign(3)]).commit()
+  before = read("data")
+
+  // These come to a megabyte of records.
+  spare = Slot { bank: 1, number: 1 }
+  feeder = Feeder { reel: "x".repeat(10_000), width: :single }
+  for _ in 0..100 {
+    edit_with([:assign(emptied, spare, feeder), :remove(emptied, spare)]).commit()
+  }
+
+  expect read("data").layouts == before.layouts
+  expect Fs.files.values().sum(file => file.size) < 200_000
 }
