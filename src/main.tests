@@ -1,5 +1,8 @@
 // These tests run the real main on a simulated machine.
-import server/scenarios { CommandResult, run_command }
+import server/scenarios {
+  CommandResult, check_all_or_nothing, check_concurrent, power_loss, read_file_bytes, remove_file,
+  run_command, set_disk_fault, write_file,
+}
 
 fn succeeds(arguments: Str) { expect run_command(arguments) == CommandResult {} }
 
@@ -137,5 +140,120 @@ test "layouts are listed in order, until they're deleted" with scenarios {
     )
     for layout in ["M1 radio --force", "M1 clock", "M0 radio"] { succeeds("delete {layout}") }
     expect run_command("list") == CommandResult { stdout: "There are no layouts.\n" }
+  })
+}
+
+// One of each kind of change. Several of them compete for a slot or for a layout.
+table Write | arguments: Str {
+  create    | "create M2 radio --banks 4,4"
+  assign    | "assign M1 radio 2:1 U1 --double"
+  move      | "move M1 radio 1:2 2:2"
+  remove    | "remove M1 radio 1:3"
+  copy_to   | "copy M1 radio M2"
+  delete    | "delete M1 radio --force"
+}
+
+const reads: List<Text> = ["list", "sheet M1 radio", "sheet M2 radio"]
+
+// Tries a kill, a power cut and a failing disk at each of a change's file operations.
+fn is_all_or_nothing(write: Write) {
+  with_radio(() => check_all_or_nothing(write.arguments, reads: reads))
+}
+
+test "whatever fails, create is all or nothing" with scenarios { is_all_or_nothing(:create) }
+test "whatever fails, assign is all or nothing" with scenarios { is_all_or_nothing(:assign) }
+test "whatever fails, move is all or nothing" with scenarios { is_all_or_nothing(:move) }
+test "whatever fails, remove is all or nothing" with scenarios { is_all_or_nothing(:remove) }
+test "whatever fails, copy is all or nothing" with scenarios { is_all_or_nothing(:copy_to) }
+test "whatever fails, delete is all or nothing" with scenarios { is_all_or_nothing(:delete) }
+
+test "whatever fails, the first change in a folder is made whole or not at all" with scenarios {
+  scenarios.run(
+    main,
+    autostart: false,
+    () => check_all_or_nothing("create M1 radio --banks 4,4", reads: reads),
+  )
+}
+
+test "whatever fails during a checkpoint, no layout is harmed" with scenarios {
+  with_radio(() => {
+    succeeds("copy M1 radio M2")
+    long_reel = "x".repeat(17 * 1024)  // This alone makes a checkpoint due.
+
+    // If the disk fails as the old log is being emptied, that file keeps bytes that nothing reads.
+    check_all_or_nothing("assign M1 radio 2:1 {long_reel}", reads: reads, ignored_files: [
+      "data/layouts.0",
+    ])
+  })
+}
+
+test "two changes at once act as if one ran after the other" (first: Write, second: Write)
+    with scenarios {
+  set_time_limit(240s)
+  with_radio(() => check_concurrent(first.arguments, second.arguments, reads: reads))
+}
+
+test "a sheet that's printed during a change shows all of it or none" (write: Write)
+    with scenarios {
+  with_radio(() => {
+    if each(false, true) {
+      check_concurrent(write.arguments, "sheet M1 radio", reads: reads)
+    } else {
+      check_concurrent("sheet M1 radio", write.arguments, reads: reads)
+    }
+  })
+}
+
+test "two engineers can start a new folder at once" with scenarios {
+  scenarios.run(
+    main,
+    autostart: false,
+    () => check_concurrent("create M1 radio --banks 4", "create M2 radio --banks 8", reads: reads),
+  )
+}
+
+test "a sheet that was printed still holds after a power cut" with scenarios {
+  with_radio(() => {
+    simulate(() => { _ = run_command("move M1 radio 1:2 2:2") })
+    printed = run_command("sheet M1 radio")
+    expect printed.exit_code == 0
+    power_loss()
+    expect run_command("sheet M1 radio").stdout == printed.stdout
+  })
+}
+
+test "a change that's reported as failed wasn't made, unless the message is in doubt"
+    with scenarios {
+  with_radio(() => {
+    outcome = simulate(() => run_command("remove M1 radio 1:1"))
+    if outcome.exit_code == 3 and not outcome.stderr.contains("may or may not be saved") {
+      expect run_command("sheet M1 radio").stdout == radio_sheet
+    }
+  })
+}
+
+test "on a full disk, a change fails and the sheet still prints" with scenarios {
+  with_radio(() => {
+    set_disk_fault(:full)
+    expect run_command("remove M1 radio 1:1").exit_code == 3
+    expect run_command("sheet M1 radio").stdout == radio_sheet
+
+    set_disk_fault(:ok)
+    expect run_command("remove M1 radio 1:1").exit_code == 0
+  })
+}
+
+test "a damaged or missing journal file is reported, and isn't taken for an empty one"
+    with scenarios {
+  with_radio(() => {
+    saved = read_file_bytes("data/layouts.0") else panic("the journal has been written")
+    if each(false, true) {
+      remove_file("data/layouts.0")
+    } else {
+      write_file("data/layouts.0", saved.replace("R1", "R7"))
+    }
+
+    outcome = run_command(each("list", "sheet M1 radio", "create M2 radio --banks 4"))
+    expect outcome.exit_code == 3 and outcome.stderr.contains("the journal is damaged")
   })
 }

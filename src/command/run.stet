@@ -66,8 +66,8 @@ fn save(folder: Path, change: Change) {
   claim if succeeds { journal.Edit.commit returned _ }
   claim before journal.Edit.commit(_) { journal.Edit.apply returned _ }
 
-  // Refuse early if there's no folder, so that a mistyped --data doesn't leave one behind.
-  if not io.exists(folder) {
+  // Refuse early if there's no journal, so that a mistyped --data doesn't leave one behind.
+  if not journal.exists(folder) {
     var nothing_saved = Floor.new()
     nothing_saved.apply(change)
   }

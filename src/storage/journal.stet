@@ -23,7 +23,7 @@ Record is Bytes { is_saved = true }
 pub unique type Edit {
   log: wal.BlockingLog,
   lock: io.Lock,
-  pub readonly draft: Floor,
+  draft: Floor,
   changes: List<Change> = [],
 } must finish
 
@@ -80,22 +80,21 @@ fn close(take log: wal.BlockingLog, take lock: io.Lock) {
   _ = take lock
 }
 
-// Returns the layouts as the last committed edit left them. It needs no permission to write.
+// Whether any edit has been begun in `folder`. The log is two files, and if one of them has been
+// lost, that's for `begin` to report.
+pub fn exists(folder: Path) -> Bool {
+  io.exists("{folder}/{journal_name}.0") or io.exists("{folder}/{journal_name}.1")
+}
+
+// Returns the layouts as the last committed edit left them.
+//
+// This opens the journal as an edit does, which syncs any record that a killed run left behind.
+// `wal.read` doesn't, so a power cut could take back a sheet that an operator already has.
 pub fn read(folder: Path) -> Floor {
-  var floor = Floor.new()
-  _lock = io.lock("{folder}/", shared: true) catch io.Error { reason: :missing, .. } {
-    return floor
-  }
-
-  wal.read(
-    folder,
-    journal_name,
-    record => replay(edit floor, record),
-  ) catch error.Error { cause: :missing, .. } {
-    return Floor.new()
-  }
-
-  floor
+  if not exists(folder) { return Floor.new() }
+  Edit { log, lock, draft, .. } = begin(folder)
+  close(log, lock)
+  draft
 }
 
 // The changes that build a layout from nothing.
