@@ -257,3 +257,91 @@ test "a damaged or missing journal file is reported, and isn't taken for an empt
     expect outcome.exit_code == 3 and outcome.stderr.contains("the journal is damaged")
   })
 }
+
+// The model gives each machine two banks of three slots, as one row of six cells.
+type Machine = m1 | m2
+type Cell = Int where 0 <= it < 6
+
+type Step =
+  | assign(Machine, Cell, is_double: Bool)
+  | move(Machine, from: Cell, to: Cell)
+  | remove(Machine, Cell)
+  | copy_from(Machine)
+
+// Each cell has the reel whose feeder is in it, or is "". No two reels have the same name.
+type Row = List<Text>
+
+fn slot_name(cell: Cell) -> Text { "{cell / 3 + 1}:{cell % 3 + 1}" }
+
+fn with_reel(row: Row, reel: Str, first: Cell, width: Int) -> Row? {
+  var next = copy row
+  for cell in first..first + width {
+    if cell / 3 != first / 3 or next[cell] != "" { return none }
+    next[cell] = reel
+  }
+
+  next
+}
+
+fn without_reel_in(row: Row, cell: Cell) -> Row? {
+  if row[cell] == "" { return none }
+  row.map(reel => if reel == row[cell] { "" } else { reel })
+}
+
+// Reads a sheet back, as the operator would load it.
+fn loaded_from(sheet: Str) -> Row {
+  var row = List<Text>()
+  for line in sheet.lines()[3..] {
+    words = line.words().list()
+    (first, last) = words[1].cut('-')
+    expect slot_name(row.size) == "{words[0]}:{first}"
+    count = ((last else first).to_int() else panic("a slot")) - row.size % 3
+    if words[2] != "empty" {
+      expect words[2] == if count == 2 { "double" } else { "single" }
+    }
+
+    row.grow_by(count, if words[2] == "empty" { "" } else { words[3] })
+  }
+
+  row
+}
+
+test "the exit codes and the sheets match a plain model" (steps: List<Step>) with scenarios {
+  scenarios.run(main, autostart: false, () => {
+    starts_journal("create m1 radio --banks 3,3")
+    succeeds("create m2 radio --banks 3,3")
+    var rows: List<Row> = List.filled(2, List.filled(6, ""))
+    for index, step in steps {
+      (machine, arguments, next) = match step {
+        :assign(on, cell, is_double) => (
+          on,
+          "assign {on.name} radio {slot_name(cell)} R{index} {if is_double { "--double" } else { "" }}",
+          with_reel(rows[Int(on)], "R{index}", cell, if is_double { 2 } else { 1 }),
+        )
+        :move(on, from, to) => {
+          row = rows[Int(on)]
+          width = row.count(reel => reel == row[from])
+          moved = if without_reel_in(row, from) is some(rest) {
+            with_reel(rest, row[from], to, width)
+          } else {
+            none
+          }
+
+          (on, "move {on.name} radio {slot_name(from)} {slot_name(to)}", moved)
+        }
+        :remove(on, cell) =>
+          (on, "remove {on.name} radio {slot_name(cell)}", without_reel_in(rows[Int(on)], cell))
+        :copy_from(original) => {
+          sister: Machine = if original is :m1 { :m2 } else { :m1 }
+          (sister, "copy {original.name} radio {sister.name} --replace", some(rows[Int(original)]))
+        }
+      }
+
+      expect run_command(arguments).exit_code == if next is none { 1 } else { 0 }
+      if next is some(row) { rows[Int(machine)] = row }
+      for shown in Machine.all {
+        expect loaded_from(run_command("sheet {shown.name} radio").stdout) == rows[Int(shown)]
+      }
+    }
+  })
+}
