@@ -7,3 +7,4 @@ folder src/command trusted
 // All that this program may access. If its code needs more, stet check says what to add.
 limits src/main.stet
   may edit $--data, data
+  only src/storage/ may use files

@@ -48,6 +48,12 @@ pub fn Floor.apply(edit self, change: Change) fails LayoutRefusal | SlotRefusal 
     id == change.target() or identical(@layouts.get(id), (old @layouts).get(id))
   }
 
+  // A reel is assigned exactly when its feeder has room, and to the slot that was asked for.
+  claim if change is :assign(id, start, feeder) {
+    succeeds == ((old @layouts).get(id) is some(was) and was.has_room(start, feeder.width, none))
+      and (fails or (@layouts.get(id) is some(now) and now.feeders.get(start) == feeder))
+  }
+
   // Every other feeder of the layout stays where it was.
   claim if change is :assign(id, _, _) { keeps_feeders(old self, self, id, none) }
   claim if change is :move(id, slot, _) { keeps_feeders(old self, self, id, slot) }
