@@ -16,3 +16,20 @@
 5. A copy has exactly the feeders of its original, and never overwrites a layout unless asked to.
 6. A change that was reported as done is never lost, even if others work at the same time.
 7. After a crash at any moment, every layout is exactly as some completed change left it.
+
+## Other rules that a user would notice
+- Either slot of a double-width feeder names it for `move` and `remove`. The slot that it moves to
+  becomes its first, and may overlap the slots that it's leaving.
+- Assigning to a slot that's taken is refused. To change a reel, remove it and assign the new one.
+- A copy keeps the product's name. A machine that has no layouts yet takes the original's banks, and
+  a machine's banks are forgotten when its last layout is deleted.
+- Names are compared exactly, so M1 and m1 are two machines. A name can't be blank, begin or end
+  with a space, or hold a control character.
+- A change that succeeds prints nothing, except that the first one in a folder says that it has
+  started a journal. Only `create` starts one, and a folder without one has no layouts.
+- After exit code 3 a change wasn't made, unless the message says that it may or may not be saved.
+- Commands on one folder wait their turn, with no time limit.
+- The journal's files are private to the user who created them. `sheet` and `list` need to write
+  them too, because they finish the recovery from a crash before they print.
+- A damaged journal stops every command with exit code 3. But a journal that has only lost its end
+  looks like one that a crash cut short, and opens as an earlier change left it.
