@@ -50,7 +50,7 @@ rules on every run, so a journal that breaks them is reported as damaged.
 ## What's only tested
 - That the journal and its checkpoints give back the layouts that were saved.
 - That a change is all or nothing under a kill, a power cut or a failing disk. This is simulated at
-  each file operation of each command.
+  each file operation of each kind of change.
 - That commands which run at the same time act as if they took turns.
 - Reading the command line, and what the sheet and the list show. The exit codes and sheets are
   compared with a plain model.
