@@ -3,14 +3,17 @@ pub module
 
 import ./layout { Layout, SlotRefusal }
 import ./names { Name }
-import ./slots { Banks, Feeder, Slot }
+import ./slots { Banks, Feeder, Slot, covers }
 
 pub data LayoutId { machine: Name, product: Name }
 
-// `banks` has an entry for each machine that has a layout.
 pub type Floor { pub readonly layouts: Map<LayoutId, Layout>, banks: Map<Name, Banks> }
   // All of a machine's layouts have that machine's banks.
   claim every id, layout in @layouts { @banks.get(id.machine) == layout.banks }
+  // Banks are only kept for a machine that has a layout.
+  claim every machine, _ in @banks {
+    any id, _ in @layouts { id.machine == machine }
+  }
 
 pub type Change =
   | create(id: LayoutId, banks: Banks)
@@ -48,24 +51,23 @@ pub fn Floor.apply(edit self, change: Change) fails LayoutRefusal | SlotRefusal 
     id == change.target() or identical(@layouts.get(id), (old @layouts).get(id))
   }
 
-  // A reel is assigned exactly when its feeder has room, and to the slot that was asked for.
-  claim if change is :assign(id, start, feeder) {
-    succeeds == ((old @layouts).get(id) is some(was) and was.has_room(start, feeder.width, none))
-      and (fails or (@layouts.get(id) is some(now) and now.feeders.get(start) == feeder))
-  }
+  // A change is accepted exactly when the rules allow it, and then does just what was asked.
+  claim succeeds == is_allowed(change, old self)
+  claim if succeeds { is_made(change, old self, self) }
 
   // Every other feeder of the layout stays where it was.
   claim if change is :assign(id, _, _) { keeps_feeders(old self, self, id, none) }
   claim if change is :move(id, slot, _) { keeps_feeders(old self, self, id, slot) }
   claim if change is :remove(id, slot) { keeps_feeders(old self, self, id, slot) }
 
-  // A copy is exact, and no layout is overwritten unless that was asked for.
-  claim if succeeds and change is :copy_to(id, original, may_replace) {
-    identical(@layouts.get(id), (old @layouts).get(original))
-      and (may_replace or not (old @layouts).has(id))
+  // No layout is overwritten unless that was asked for, and none with feeders is lost but by force.
+  claim if change is :create(_, _) | :copy_to(_, _, false) {
+    every id, layout in old @layouts { identical(@layouts.get(id), layout) }
   }
 
-  claim if succeeds and change is :create(id, _) { @layouts.has(id) and not (old @layouts).has(id) }
+  claim every id, layout in old @layouts {
+    @layouts.has(id) or layout.feeders.is_empty() or change == :delete(id, true)
+  }
 
   match change {
     :create(id, banks) => @put(id, Layout.new(banks), may_replace: false)
@@ -77,13 +79,71 @@ pub fn Floor.apply(edit self, change: Change) fails LayoutRefusal | SlotRefusal 
   }
 }
 
+// Whether the rules allow a change.
+pub spec fn is_allowed(change: Change, floor: Floor) -> Bool {
+  target = floor.layouts.get(change.target())
+  match change {
+    :create(id, banks) => target is none and floor.may_have_banks(id.machine, banks)
+    :assign(_, start, feeder) =>
+      target is some(layout) and layout.has_room(start, feeder.width, none)
+    :move(_, slot, to) => target is some(layout) and any start, feeder in layout.feeders {
+      covers(start, feeder.width, slot) and layout.has_room(to, feeder.width, start)
+    }
+    :remove(_, slot) => target is some(layout)
+      and any start, feeder in layout.feeders { covers(start, feeder.width, slot) }
+    :copy_to(id, original, may_replace) => floor.layouts.get(original) is some(layout)
+      and id != original
+      and (target is none or may_replace)
+      and floor.may_have_banks(id.machine, layout.banks)
+    :delete(_, may_have_feeders) =>
+      target is some(layout) and (layout.feeders.is_empty() or may_have_feeders)
+  }
+}
+
+// Whether every layout that a machine has is for these banks.
+pub spec fn Floor.may_have_banks(self, machine: Name, banks: Banks) -> Bool {
+  every id, layout in @layouts { id.machine != machine or layout.banks == banks }
+}
+
+// Whether the layout that a change names has become just what the change asks for.
+pub spec fn is_made(change: Change, before: Floor, after: Floor) -> Bool {
+  found = before.layouts.get(change.target())
+  left = after.layouts.get(change.target())
+  match change {
+    :create(_, banks) => left is some(now) and now.banks == banks and now.feeders.is_empty()
+    :assign(_, start, feeder) =>
+      found is some(was) and left is some(now) and differs_by(was, now, none, start, feeder)
+    :move(_, slot, to) => found is some(was)
+      and left is some(now)
+      and every start, feeder in was.feeders {
+        if covers(start, feeder.width, slot) { differs_by(was, now, start, to, feeder) }
+      }
+    :remove(_, slot) => found is some(was)
+      and left is some(now)
+      and every start, feeder in was.feeders {
+        if covers(start, feeder.width, slot) { differs_by(was, now, start, none, feeder) }
+      }
+    :copy_to(_, original, _) => identical(left, before.layouts.get(original))
+    :delete(_, _) => left is none
+  }
+}
+
+// Whether two layouts differ only in that `feeder` has left one slot and now starts at another.
+// None stands for a place off the machine.
+pub spec fn differs_by(was: Layout, now: Layout, from: Slot?, to: Slot?, feeder: Feeder) -> Bool {
+  now.banks == was.banks and every slot: Slot {
+    now.feeders.get(slot)
+      == if slot == to { some(feeder) } else if slot == from { none } else { was.feeders.get(slot) }
+  }
+}
+
 // Whether each feeder of a layout is still in its place, apart from one that took up `slot`.
 spec fn keeps_feeders(was: Floor, now: Floor, id: LayoutId, slot: Slot?) -> Bool {
   before = was.layouts.get(id) else return true
   after = now.layouts.get(id) else return false
   every start, feeder in before.feeders {
     after.feeders.get(start) == feeder
-      or (slot is some(named) and slots.covers(start, feeder.width, named))
+      or (slot is some(named) and covers(start, feeder.width, named))
   }
 }
 
