@@ -12,6 +12,20 @@ pub type Layout { pub readonly banks: Banks, pub readonly feeders: Map<Slot, Fee
     every b, second in @feeders { a == b or not overlap(a, first.width, b, second.width) }
   }
 
+// The same two rules, slot by slot. A slip in `overlap` or `lies_in_a_bank` would weaken the claims
+// above along with all that's proved from them, so this uses neither.
+pub proof fn each_slot_is_real_and_holds_one_feeder(layout: Layout, slot: Slot) {
+  claim every start, feeder in layout.feeders {
+    if covers(start, feeder.width, slot) {
+      slot.bank <= layout.banks.size
+        and slot.number <= layout.banks[slot.bank - 1]
+        and every other, second in layout.feeders {
+          other == start or not covers(other, second.width, slot)
+        }
+    }
+  }
+}
+
 pub type SlotRefusal =
   | no_such_slot(Slot, Banks)
   | straddles_bank(Slot)

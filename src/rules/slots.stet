@@ -24,6 +24,12 @@ pub spec fn covers(start: Slot, width: Width, slot: Slot) -> Bool {
     and (slot.number == start.number or (width is :double and slot.number == start.number + 1))
 }
 
+// The rules go by `covers` and the setup sheet goes by a width's `slots`, so the two have to agree.
+pub proof fn a_feeder_covers_its_width(start: Slot, width: Width, slot: Slot) {
+  claim covers(start, width, slot)
+    == (slot.bank == start.bank and start.number <= slot.number < start.number + width.slots)
+}
+
 // Whether two feeders would take up a slot in common.
 pub spec fn overlap(a: Slot, a_width: Width, b: Slot, b_width: Width) -> Bool {
   covers(a, a_width, b) or covers(b, b_width, a)
