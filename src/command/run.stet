@@ -8,6 +8,7 @@ import system
 import rules/floor { Change, Floor, LayoutId, LayoutRefusal }
 import rules/layout { SlotRefusal }
 import rules/slots { Feeder }
+import server/wal
 import storage/journal
 import ./messages
 import ./options { Command, Options }
@@ -17,6 +18,22 @@ const exit_refused: u8 = 1
 const exit_io_failed: u8 = 3
 
 pub fn from_command_line() -> u8 {
+  // A run saves the change that its command line asks for, and nothing else.
+  claim before wal.BlockingLog.append(_, saved) {
+    any cli.read<Options> returned given {
+      asked_for(given.command) is some(change) and journal.is_record_of(saved, [change])
+    }
+  }
+
+  claim wal.BlockingLog.append.calls.size <= 1
+
+  // A change exits with 0 exactly when the journal has confirmed it, and a refused one isn't saved.
+  claim every cli.read<Options> returned given {
+    asked_for(given.command) is none or (result == 0) == (wal.BlockingLog.append returned _)
+  }
+
+  claim if result == 1 { wal.BlockingLog.append never called }
+
   given = cli.read<Options>("feeders") catch e { return cli.report(e) }
   folder: Path = given.data?.path() else "data"
   carry_out(folder, given.command) catch failure {
@@ -33,6 +50,30 @@ pub fn from_command_line() -> u8 {
   }
 
   0
+}
+
+// The change that a command stands for, or none if it only reads.
+spec fn asked_for(command: Command) -> Change? {
+  match command {
+    :create(machine, product, flags) =>
+      :create(id: LayoutId { machine, product }, banks: flags.banks.sizes)
+    :assign(machine, product, slot, reel, flags) => :assign(
+      id: LayoutId { machine, product },
+      start: slot,
+      feeder: Feeder { reel, width: if flags.double { :double } else { :single } },
+    )
+    :move(machine, product, from, to) =>
+      :move(id: LayoutId { machine, product }, slot: from, to: to)
+    :remove(machine, product, slot) => :remove(id: LayoutId { machine, product }, slot: slot)
+    :copy_to(machine, product, sister, flags) => :copy_to(
+      id: LayoutId { machine: sister, product },
+      original: LayoutId { machine, product },
+      may_replace: flags.replace,
+    )
+    :delete(machine, product, flags) =>
+      :delete(id: LayoutId { machine, product }, may_have_feeders: flags.force)
+    :sheet(_, _) | :list => none
+  }
 }
 
 fn carry_out(folder: Path, command: Command) {
@@ -64,7 +105,12 @@ fn carry_out(folder: Path, command: Command) {
 fn save(folder: Path, change: Change) {
   // A change is reported as done only once it's committed, and a refused one is never committed.
   claim if succeeds { journal.Edit.commit returned _ }
-  claim before journal.Edit.commit(_) { journal.Edit.apply returned _ }
+  claim before journal.Edit.commit(_) { journal.Edit.apply(change: change) returned _ }
+
+  // The journal gets one record, which holds this change and no other.
+  claim succeeds == (wal.BlockingLog.append returned _)
+  claim before wal.BlockingLog.append(_, saved) { journal.is_record_of(saved, [change]) }
+  claim wal.BlockingLog.append.calls.size <= 1
 
   // Refuse early if there's no journal, so that a mistyped --data doesn't leave one behind.
   if not journal.exists(folder) {

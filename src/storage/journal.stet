@@ -18,6 +18,11 @@ data Record { changes: List<Change> }
 
 Record is Bytes { is_saved = true }
 
+// Whether `saved` is a record of just these changes, in this order.
+pub spec fn is_record_of(saved: [u8], changes: List<Change>) -> Bool {
+  bytes.spells(saved, Record { changes })
+}
+
 // An open edit. Its changes are tried on a draft, which nobody else sees unless it's committed.
 // Other edits and reads of the folder wait until it's finished.
 pub unique type Edit {
@@ -49,7 +54,16 @@ pub fn Edit.apply(edit self, take change: Change) {
 
 // Returns once the edit's changes are safe on disk.
 pub fn Edit.commit(take self) {
-  claim if succeeds { wal.BlockingLog.append returned _ }
+  claim succeeds == (wal.BlockingLog.append returned _)
+
+  // The whole edit goes in one record, which is what makes it all or nothing.
+  claim before wal.BlockingLog.append(_, saved) { is_record_of(saved, old @changes) }
+  claim wal.BlockingLog.append.calls.size <= 1
+
+  // A failure that isn't in doubt left nothing in the journal.
+  claim if fails error.Error(_) {
+    any wal.BlockingLog.append failed e { e.had_no_effect() }
+  }
 
   // The draft reaches a checkpoint only after its changes have been journaled.
   claim before wal.BlockingLog.checkpoint_if_due(_, _) { wal.BlockingLog.append returned _ }
