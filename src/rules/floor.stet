@@ -105,8 +105,20 @@ pub spec fn Floor.may_have_banks(self, machine: Name, banks: Banks) -> Bool {
   every id, layout in @layouts { id.machine != machine or layout.banks == banks }
 }
 
-// Whether the layout that a change names has become just what the change asks for.
+// Whether a change has been made, and nothing else has.
 pub spec fn is_made(change: Change, before: Floor, after: Floor) -> Bool {
+  is_as_asked(change, before, after) and differs_only_in(change.target(), before, after)
+}
+
+// Whether every layout but one is as it was.
+pub spec fn differs_only_in(id: LayoutId, before: Floor, after: Floor) -> Bool {
+  every other: LayoutId {
+    other == id or identical(after.layouts.get(other), before.layouts.get(other))
+  }
+}
+
+// Whether the layout that a change names has become just what the change asks for.
+spec fn is_as_asked(change: Change, before: Floor, after: Floor) -> Bool {
   found = before.layouts.get(change.target())
   left = after.layouts.get(change.target())
   match change {
@@ -130,7 +142,7 @@ pub spec fn is_made(change: Change, before: Floor, after: Floor) -> Bool {
 
 // Whether two layouts differ only in that `feeder` has left one slot and now starts at another.
 // None stands for a place off the machine.
-pub spec fn differs_by(was: Layout, now: Layout, from: Slot?, to: Slot?, feeder: Feeder) -> Bool {
+spec fn differs_by(was: Layout, now: Layout, from: Slot?, to: Slot?, feeder: Feeder) -> Bool {
   now.banks == was.banks and every slot: Slot {
     now.feeders.get(slot)
       == if slot == to { some(feeder) } else if slot == from { none } else { was.feeders.get(slot) }

@@ -5,7 +5,7 @@ pub module
 import bytes { Bytes }
 import error
 import io
-import rules/floor { Change, Floor, LayoutId }
+import rules/floor { Change, Floor, LayoutId, is_allowed, is_made }
 import rules/layout { Layout }
 import server/wal
 
@@ -47,6 +47,12 @@ pub fn begin(folder: Path) -> Edit {
 // Adds a change to the edit, unless the rules refuse it.
 pub fn Edit.apply(edit self, take change: Change) {
   claim @changes == if succeeds { old @changes + [old change] } else { old @changes }
+  claim succeeds == is_allowed(old change, old @draft)
+  claim if succeeds {
+    is_made(old change, old @draft, @draft)
+  } else {
+    identical(@draft, old @draft)
+  }
 
   @draft.apply(change)
   @changes.push(change)
@@ -120,8 +126,20 @@ fn snapshot(id: LayoutId, layout: Layout) -> Record {
 
 // A saved change goes through the same rules as a new one, so no file can yield a bad layout.
 fn replay(edit floor: Floor, saved: [u8]) -> Bool {
+  // A command's record has the effect that the command had.
+  claim every change: Change {
+    if is_record_of(saved, [change]) {
+      result == is_allowed(change, old floor) and (not result or is_made(change, old floor, floor))
+    }
+  }
+
   record = bytes.try_decode<Record>(saved) else return false
-  for change in record.changes {
+  for at, change in record.changes {
+    invariant if at == 0 { identical(floor, old floor) }
+    invariant if at == 1 {
+      is_allowed(record.changes[0], old floor) and is_made(record.changes[0], old floor, floor)
+    }
+
     floor.apply(change) catch _ { return false }
   }
 
