@@ -2,10 +2,12 @@
 // whole edit, and a record that a crash cut short is dropped, so an edit is never half saved.
 pub module
 
+part checkpoint
+
 import bytes { Bytes }
 import error
 import io
-import rules/floor { Change, Floor, LayoutId, is_allowed, is_made }
+import rules/floor { Change, Floor, LayoutId, differs_only_in, is_allowed, is_made }
 import rules/layout { Layout }
 import server/wal
 
@@ -73,6 +75,7 @@ pub fn Edit.commit(take self) {
 
   // The draft reaches a checkpoint only after its changes have been journaled.
   claim before wal.BlockingLog.checkpoint_if_due(_, _) { wal.BlockingLog.append returned _ }
+  claim before write_checkpoint(floor, _) { identical(floor, old @draft) }
 
   Edit { log, lock, draft, changes } = take self
   var open_log = log
@@ -82,9 +85,7 @@ pub fn Edit.commit(take self) {
   }
 
   open_log.set_checkpoint_size(checkpoint_bytes)
-  open_log.checkpoint_if_due(put => {
-    for id, layout in draft.layouts { put(bytes.encode(snapshot(id, layout))) }
-  })
+  open_log.checkpoint_if_due(put => write_checkpoint(draft, put))
 
   close(open_log, lock)
 }
@@ -117,13 +118,6 @@ pub fn read(folder: Path) -> Floor {
   draft
 }
 
-// The changes that build a layout from nothing.
-fn snapshot(id: LayoutId, layout: Layout) -> Record {
-  var changes: List<Change> = [:create(id, layout.banks)]
-  for start, feeder in layout.feeders { changes.push(:assign(id, start, feeder)) }
-  Record { changes }
-}
-
 // A saved change goes through the same rules as a new one, so no file can yield a bad layout.
 fn replay(edit floor: Floor, saved: [u8]) -> Bool {
   // A command's record has the effect that the command had.
@@ -133,11 +127,30 @@ fn replay(edit floor: Floor, saved: [u8]) -> Bool {
     }
   }
 
+  // A checkpoint's record gives back its layout.
+  claim every changes: List<Change>, id: LayoutId, layout: Layout {
+    if is_record_of(saved, changes)
+        and is_snapshot(changes, id, layout)
+        and is_allowed(:create(id, layout.banks), old floor) {
+      result and floor.layouts.get(id) == layout and differs_only_in(id, old floor, floor)
+    }
+  }
+
   record = bytes.try_decode<Record>(saved) else return false
   for at, change in record.changes {
     invariant if at == 0 { identical(floor, old floor) }
     invariant if at == 1 {
       is_allowed(record.changes[0], old floor) and is_made(record.changes[0], old floor, floor)
+    }
+
+    invariant every id: LayoutId, layout: Layout {
+      if at > 0
+          and is_snapshot(record.changes, id, layout)
+          and is_allowed(:create(id, layout.banks), old floor) {
+        differs_only_in(id, old floor, floor)
+          and floor.layouts.get(id) is some(part)
+          and has_first_feeders(part, layout, at - 1)
+      }
     }
 
     floor.apply(change) catch _ { return false }
