@@ -1,7 +1,7 @@
 // These tests run the real main on a simulated machine.
 import server/scenarios {
-  CommandResult, check_all_or_nothing, check_concurrent, power_loss, read_file_bytes, remove_file,
-  run_command, set_disk_fault, write_file,
+  CommandResult, check_all_or_nothing, check_concurrent, count_files_containing, power_loss,
+  read_file_bytes, remove_file, run_command, set_disk_fault, write_file,
 }
 
 fn succeeds(arguments: Str) { expect run_command(arguments) == CommandResult {} }
@@ -24,6 +24,16 @@ fn with_radio(scene: fn()) {
     succeeds("assign M1 radio 1:2 J4 --double")
     scene()
   })
+}
+
+// A checkpoint is due after two records that hold this name, but not after one.
+const long_name: Text = "x".repeat(10 * 1024)
+
+// Has the journal make a checkpoint, and leaves the layouts as they were.
+fn force_checkpoint() {
+  succeeds("create spare {long_name} --banks 1")
+  succeeds("delete spare {long_name}")
+  expect count_files_containing(long_name) == 0
 }
 
 const radio_sheet = """
@@ -255,6 +265,47 @@ test "a damaged or missing journal file is reported, and isn't taken for an empt
 
     outcome = run_command(each("list", "sheet M1 radio", "create M2 radio --banks 4"))
     expect outcome.exit_code == 3 and outcome.stderr.contains("the journal is damaged")
+  })
+}
+
+// These were written by old_journals/write.sh. If a new rule makes this test fail, it would lock a
+// floor out of its layouts or alter them, so keep the old rule for saved changes.
+const first_build = embed "../old_journals/27e0c95/"
+
+fn sample(name: Str) -> List<u8> {
+  (_, contents) = first_build.first_where(((path, _)) => path == name) else panic("no {name}")
+  contents
+}
+
+fn sample_layouts() -> Text {
+  var printed = run_command("list").stdout
+  for layout in [
+    "M1 radio",
+    "M2 radio",
+    "M1 Radio",
+    "M2 Radio",
+    "m1 Radio",
+    "7 x",
+    "'Linie Süd 2' '基板 A'",
+  ] {
+    printed += run_command("sheet {layout}").stdout
+  }
+
+  printed
+}
+
+test "a journal that an earlier build wrote opens as it was, and takes more changes"
+    with scenarios {
+  scenarios.run(main, autostart: false, () => {
+    journal = each("changes", "checkpoint")
+    for file in ["layouts.0", "layouts.1"] { write_file("data/{file}", sample("{journal}/{file}")) }
+    printed = sample("printed.txt").utf8_lossy()
+    expect run_command("list").stderr == ""
+    expect sample_layouts() == printed
+
+    // This build then checkpoints what the earlier one saved.
+    force_checkpoint()
+    expect sample_layouts() == printed
   })
 }
 
