@@ -197,6 +197,95 @@ test "whatever fails during a checkpoint, no layout is harmed" with scenarios {
   })
 }
 
+// The log takes turns between two files. Each checkpoint goes to the other one, and empties this.
+fn live_file() -> Text {
+  if file_bytes("data/layouts.0").size > file_bytes("data/layouts.1").size {
+    "data/layouts.0"
+  } else {
+    "data/layouts.1"
+  }
+}
+
+fn file_bytes(path: Str) -> List<u8> { read_file_bytes(path) else panic("{path} is missing") }
+
+// Returns a command that will make a checkpoint, after this many earlier ones.
+fn next_checkpoint(earlier: Int) -> Text {
+  succeeds("copy M1 radio M2")
+  for _ in 0..earlier { force_checkpoint() }
+  succeeds("move M2 radio 1:2 2:2")  // Only the live file has this.
+  succeeds("create spare {long_name} --banks 1")
+  "delete spare {long_name}"
+}
+
+// The tests below would still pass if a change of sizes left them with no checkpoint to disturb.
+test "checkpoints come when these tests expect them, and reuse the files in turn" with scenarios {
+  with_radio(() => {
+    earlier = each(0, 1, 2)
+    command = next_checkpoint(earlier)
+    expect live_file() == "data/layouts.{earlier % 2}" and count_files_containing(long_name) == 1
+    succeeds(command)
+    expect live_file() == "data/layouts.{1 - earlier % 2}"
+      and count_files_containing(long_name) == 0
+  })
+}
+
+// As in the first checkpoint, the file that's being emptied may keep bytes that nothing reads.
+fn later_checkpoint_is_all_or_nothing(earlier: Int) {
+  with_radio(() => {
+    command = next_checkpoint(earlier)
+    check_all_or_nothing(command, reads: reads, ignored_files: [live_file()])
+  })
+}
+
+test "whatever fails during the second checkpoint, no layout is harmed" with scenarios {
+  later_checkpoint_is_all_or_nothing(1)
+}
+
+test "whatever fails during the third checkpoint, no layout is harmed" with scenarios {
+  later_checkpoint_is_all_or_nothing(2)
+}
+
+test "what a failed checkpoint leaves behind doesn't harm the next ones" with scenarios {
+  with_radio(() => {
+    command = next_checkpoint(each(0, 1))
+    moved = run_command("sheet M2 radio").stdout
+    simulate(() => { _ = run_command(command) })
+
+    // Each of these makes a checkpoint due, even after one that failed.
+    long_reels = ["A".repeat(48 * 1024), "B".repeat(64 * 1024)]
+    for long_reel in long_reels {
+      expect run_command("assign M1 radio 2:1 {long_reel}").exit_code == 0
+      expect run_command("remove M1 radio 2:1").exit_code == 0
+      power_loss()
+      expect run_command("sheet M1 radio").stdout == radio_sheet
+      expect run_command("sheet M2 radio").stdout == moved
+    }
+
+    expect count_files_containing(long_reels[0]) == 0
+  })
+}
+
+test "a change or a sheet during a checkpoint acts as if it had waited" with scenarios {
+  with_radio(() => {
+    command = next_checkpoint(1)
+    other = each("assign M1 radio 2:1 U1", "sheet M2 radio")
+    if each(false, true) {
+      check_concurrent(command, other, reads: reads)
+    } else {
+      check_concurrent(other, command, reads: reads)
+    }
+  })
+}
+
+test "a checkpoint of no layouts brings none back" with scenarios {
+  with_radio(() => {
+    succeeds("delete M1 radio --force")
+    force_checkpoint()
+    expect run_command("list") == CommandResult { stdout: "There are no layouts.\n" }
+    succeeds("create M1 radio --banks 9")
+  })
+}
+
 test "two changes at once act as if one ran after the other" (first: Write, second: Write)
     with scenarios {
   set_time_limit(240s)
