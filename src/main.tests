@@ -352,8 +352,51 @@ test "a damaged or missing journal file is reported, and isn't taken for an empt
       write_file("data/layouts.0", saved.replace("R1", "R7"))
     }
 
-    outcome = run_command(each("list", "sheet M1 radio", "create M2 radio --banks 4"))
-    expect outcome.exit_code == 3 and outcome.stderr.contains("the journal is damaged")
+    finds_damage(each("list", "sheet M1 radio", "create M2 radio --banks 4"))
+  })
+}
+
+fn finds_damage(arguments: Str) {
+  outcome = run_command(arguments)
+  expect outcome.exit_code == 3 and outcome.stderr.contains("the journal is damaged")
+}
+
+test "a file that's lost after a checkpoint is reported too" with scenarios {
+  with_radio(() => {
+    for _ in 0..each(1, 2) { force_checkpoint() }
+    remove_file(live_file())
+    finds_damage(each("list", "create M2 radio --banks 4"))
+  })
+}
+
+// A checkpoint has a record for each layout, so a part of one could pass for a smaller floor.
+test "a checkpoint that's cut short or altered at any byte is reported" with scenarios {
+  with_radio(() => {
+    succeeds("copy M1 radio M2")
+    force_checkpoint()
+    path = live_file()
+    saved = file_bytes(path)
+    for at, byte in saved {
+      write_file(path, saved[..at])
+      finds_damage("list")
+      write_file(path, concat([saved[..at], [byte ^ 1], saved[at + 1..]]))
+      finds_damage("list")
+    }
+
+    write_file(path, saved)
+    expect run_command("sheet M1 radio").stdout == radio_sheet
+  })
+}
+
+test "a sheet that was printed on a full disk still holds after a power cut" with scenarios {
+  with_radio(() => {
+    simulate(() => { _ = run_command("move M1 radio 1:2 2:2") })
+    set_disk_fault(:full, optional: true)
+    printed = run_command("sheet M1 radio")
+    expect printed.exit_code == 0
+    power_loss()
+    set_disk_fault(:ok)
+    expect run_command("sheet M1 radio").stdout == printed.stdout
   })
 }
 
