@@ -1,8 +1,10 @@
 // These tests run the real main on a simulated machine.
+import random
 import server/scenarios {
   CommandResult, check_all_or_nothing, check_concurrent, count_files_containing, power_loss,
   read_file_bytes, remove_file, run_command, set_disk_fault, write_file,
 }
+import ./model { Key, Machine, Model, Plan, Step }
 
 fn succeeds(arguments: Str) { expect run_command(arguments) == CommandResult {} }
 
@@ -441,90 +443,81 @@ test "a journal that an earlier build wrote opens as it was, and takes more chan
   })
 }
 
-// The model gives each machine two banks of three slots, as one row of six cells.
-type Machine = m1 | m2
-type Cell = Int where 0 <= it < 6
+type Event = command(Step) | checkpoint | power_cut
 
-type Step =
-  | assign(Machine, Cell, is_double: Bool)
-  | move(Machine, from: Cell, to: Cell)
-  | remove(Machine, Cell)
-  | copy_from(Machine)
-
-// Each cell has the reel whose feeder is in it, or is "". No two reels have the same name.
-type Row = List<Text>
-
-fn slot_name(cell: Cell) -> Text { "{cell / 3 + 1}:{cell % 3 + 1}" }
-
-fn with_reel(row: Row, reel: Str, first: Cell, width: Int) -> Row? {
-  var next = copy row
-  for cell in first..first + width {
-    if cell / 3 != first / 3 or next[cell] != "" { return none }
-    next[cell] = reel
-  }
-
-  next
-}
-
-fn without_reel_in(row: Row, cell: Cell) -> Row? {
-  if row[cell] == "" { return none }
-  row.map(reel => if reel == row[cell] { "" } else { reel })
-}
-
-// Reads a sheet back, as the operator would load it.
-fn loaded_from(sheet: Str) -> Row {
-  var row = List<Text>()
-  for line in sheet.lines()[3..] {
-    words = line.words().list()
-    (first, last) = words[1].cut('-')
-    expect slot_name(row.size) == "{words[0]}:{first}"
-    count = ((last else first).to_int() else panic("a slot")) - row.size % 3
-    if words[2] != "empty" {
-      expect words[2] == if count == 2 { "double" } else { "single" }
-    }
-
-    row.grow_by(count, if words[2] == "empty" { "" } else { words[3] })
-  }
-
-  row
-}
-
-test "the exit codes and the sheets match a plain model" (steps: List<Step>) with scenarios {
+// Runs these events on the program and on the model, from where both machines have a radio layout.
+// Returns each command's name with its exit code, as in "move 1".
+fn compare_with_model(events: [Event]) -> Set<Text> {
+  var outcomes = Set<Text>()
   scenarios.run(main, autostart: false, () => {
     starts_journal("create m1 radio --banks 3,3")
     succeeds("create m2 radio --banks 3,3")
-    var rows: List<Row> = List.filled(2, List.filled(6, ""))
-    for index, step in steps {
-      (machine, arguments, next) = match step {
-        :assign(on, cell, is_double) => (
-          on,
-          "assign {on.name} radio {slot_name(cell)} R{index} {if is_double { "--double" } else { "" }}",
-          with_reel(rows[Int(on)], "R{index}", cell, if is_double { 2 } else { 1 }),
-        )
-        :move(on, from, to) => {
-          row = rows[Int(on)]
-          width = row.count(reel => reel == row[from])
-          moved = if without_reel_in(row, from) is some(rest) {
-            with_reel(rest, row[from], to, width)
-          } else {
-            none
-          }
-
-          (on, "move {on.name} radio {slot_name(from)} {slot_name(to)}", moved)
-        }
-        :remove(on, cell) =>
-          (on, "remove {on.name} radio {slot_name(cell)}", without_reel_in(rows[Int(on)], cell))
-        :copy_from(original) => {
-          sister: Machine = if original is :m1 { :m2 } else { :m1 }
-          (sister, "copy {original.name} radio {sister.name} --replace", some(rows[Int(original)]))
-        }
-      }
-
-      expect run_command(arguments).exit_code == if next is none { 1 } else { 0 }
-      if next is some(row) { rows[Int(machine)] = row }
-      for shown in Machine.all {
-        expect loaded_from(run_command("sheet {shown.name} radio").stdout) == rows[Int(shown)]
+    var expected = Model {}
+    for machine in Machine.all {
+      expected.plans[Key { machine, product: :radio }] = Plan {
+        shape: :even,
+        row: List.filled(6, ""),
       }
     }
+
+    for index, event in events {
+      match event {
+        :command(step) => {
+          arguments = expected.arguments(step, "R{index}")
+          next = expected.after(step, "R{index}")
+          exit_code = run_command(arguments).exit_code
+          expect exit_code == if next is none { 1 } else { 0 }
+          outcomes.add("{arguments.cut(' ').0} {exit_code}")
+          if next is some(changed) { expected = copy changed }
+        }
+        :checkpoint => force_checkpoint()
+        :power_cut => power_loss()
+      }
+
+      shows(expected)
+    }
   })
+
+  outcomes
+}
+
+fn shows(expected: Model) {
+  listed = run_command("list")
+  expect listed.exit_code == 0
+  expect listed.stdout.lines()[1..].map(line => line.words().list().join(" ")) == expected.listed()
+  for key, plan in expected.plans {
+    expect model.loaded_from(run_command("sheet {key.words()}").stdout, plan.shape) == plan.row
+  }
+}
+
+test "the exit codes, the list and the sheets match a plain model" (events: List<Event>)
+    with scenarios {
+  _ = compare_with_model(events)
+}
+
+// Generated lists are short, and delete a layout about as often as they load a reel. These events
+// lean toward reels, so that layouts fill up before they're copied, checkpointed or deleted.
+fn draw_event(edit rng: random.Rng) -> Event {
+  key = model.keys[rng.below(4)]
+  cell = rng.below(6)
+  flag = rng.below(2) == 0
+  match rng.below(24) {
+    0..=6 => :command(:assign(key, cell, flag))
+    7..=11 => :command(:move(key, cell, rng.below(6)))
+    12..=13 => :command(:remove(key, cell))
+    14..=15 => :command(:create(key, if cell == 0 { :uneven } else { :even }))
+    16..=19 => :command(:copy_to(key, Machine.all[rng.below(2)], flag))
+    20..=21 => :command(:delete(key, flag))
+    22 => :checkpoint
+    else => :power_cut
+  }
+}
+
+test "so do long runs, in which every command is both accepted and refused" with scenarios {
+  run_as_written()
+  var rng = random.new(each(1, 2, 3, 4))
+  outcomes = compare_with_model(List.filled_by(400, _ => draw_event(edit rng)))
+  for name in ["create", "assign", "move", "remove", "copy", "delete"] {
+    expect outcomes.has("{name} 0") and outcomes.has("{name} 1")
+  }
 }

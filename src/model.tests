@@ -1,0 +1,151 @@
+// A plain model of the commands, for main.tests to compare the program with. It's written from
+// SPEC.md and NOTES.md, and shares no code with the program.
+pub type Machine = m1 | m2
+pub type Product = radio | clock
+pub data Key { machine: Machine, product: Product }
+
+// A machine has six slots in two banks, which the model keeps as one row of cells.
+pub type Cell = Int where 0 <= it < 6
+
+pub table Shape | banks: Str | first_bank: Int {
+  even          | "3,3"      | 3
+  uneven        | "1,5"      | 1
+}
+
+pub type Step =
+  | create(Key, Shape)
+  | assign(Key, Cell, is_double: Bool)
+  | move(Key, from: Cell, to: Cell)
+  | remove(Key, Cell)
+  | copy_to(Key, sister: Machine, replace: Bool)
+  | delete(Key, force: Bool)
+
+// Each cell has the reel whose feeder is in it, or is "". No two reels have the same name.
+pub type Row = List<Text>
+
+pub data Plan { shape: Shape, row: Row }
+pub data Model { plans: Map<Key, Plan> = Map() }
+
+// In the order that `list` shows them.
+pub const keys: List<Key> = [
+  Key { machine: :m1, product: :clock },
+  Key { machine: :m1, product: :radio },
+  Key { machine: :m2, product: :clock },
+  Key { machine: :m2, product: :radio },
+]
+
+pub fn Key.words(self) -> Text { "{@machine.name} {@product.name}" }
+
+fn Shape.slot_name(self, cell: Int) -> Text {
+  if cell < @first_bank { "1:{cell + 1}" } else { "2:{cell - @first_bank + 1}" }
+}
+
+// The command line for a step. An assignment loads `reel`.
+pub fn Model.arguments(self, step: Step, reel: Str) -> Text {
+  match step {
+    :create(key, shape) => "create {key.words()} --banks {shape.banks}"
+    :assign(key, cell, is_double) =>
+      "assign {key.words()} {@slot_name(key, cell)} {reel} {flag("--double", is_double)}"
+    :move(key, from, to) => "move {key.words()} {@slot_name(key, from)} {@slot_name(key, to)}"
+    :remove(key, cell) => "remove {key.words()} {@slot_name(key, cell)}"
+    :copy_to(key, sister, replace) =>
+      "copy {key.words()} {sister.name} {flag("--replace", replace)}"
+    :delete(key, force) => "delete {key.words()} {flag("--force", force)}"
+  }
+}
+
+fn Model.slot_name(self, key: Key, cell: Cell) -> Text {
+  (@plans.get(key)?.shape else :even).slot_name(cell)
+}
+
+fn flag(name: Str, is_set: Bool) -> Text {
+  if is_set { name } else { "" }
+}
+
+// Returns none if the step has to be refused.
+pub fn Model.after(self, step: Step, reel: Str) -> Model? {
+  match step {
+    :create(key, shape) => @with_new(key, Plan { shape, row: List.filled(6, "") }, replace: false)
+    :assign(key, cell, is_double) => @with_plan(
+      key,
+      try (try @plans.get(key)).with_reel(reel, cell, if is_double { 2 } else { 1 }),
+    )
+    :move(key, from, to) => {
+      plan = try @plans.get(key)
+      moved = plan.row[from]
+      rest = try plan.without_reel_in(from)
+      @with_plan(key, try rest.with_reel(moved, to, plan.row.count(other => other == moved)))
+    }
+    :remove(key, cell) => @with_plan(key, try (try @plans.get(key)).without_reel_in(cell))
+    :copy_to(key, sister, replace) => {
+      if sister == key.machine { return none }
+      @with_new(Key { ..key, machine: sister }, try @plans.get(key), replace)
+    }
+    :delete(key, force) => {
+      if (try @plans.get(key)).feeder_count() > 0 and not force { return none }
+      var plans = copy @plans
+      plans.retain((other, _) => other != key)
+      Model { plans }
+    }
+  }
+}
+
+fn Model.with_new(self, key: Key, plan: Plan, replace: Bool) -> Model? {
+  if @plans.has(key) and not replace { return none }
+  if @plans.any((other, had) => other.machine == key.machine and had.shape != plan.shape) {
+    return none
+  }
+
+  @with_plan(key, plan)
+}
+
+fn Model.with_plan(self, key: Key, plan: Plan) -> Model {
+  var plans = copy @plans
+  plans[key] = plan
+  Model { plans }
+}
+
+fn Plan.with_reel(self, reel: Str, first: Cell, width: Int) -> Plan? {
+  bank_end = if first < @shape.first_bank { @shape.first_bank } else { 6 }
+  var row = copy @row
+  for cell in first..first + width {
+    if cell >= bank_end or row[cell] != "" { return none }
+    row[cell] = reel
+  }
+
+  Plan { shape: @shape, row }
+}
+
+fn Plan.without_reel_in(self, cell: Cell) -> Plan? {
+  if @row[cell] == "" { return none }
+  Plan { shape: @shape, row: @row.map(reel => if reel == @row[cell] { "" } else { reel }) }
+}
+
+fn Plan.feeder_count(self) -> Int { Set.of(@row.filter(reel => reel != "")).size }
+
+// The rows that `list` should show, with one space between columns.
+pub fn Model.listed(self) -> List<Text> {
+  keys.filter_map(key => {
+    plan = try @plans.get(key)
+    some("{key.words()} {plan.shape.banks} {plan.feeder_count()}")
+  })
+}
+
+// Reads a sheet back, as the operator would load it.
+pub fn loaded_from(sheet: Str, shape: Shape) -> Row {
+  var row = List<Text>()
+  for line in sheet.lines()[3..] {
+    words = line.words().list()
+    (first, last) = words[1].cut('-')
+    expect shape.slot_name(row.size) == "{words[0]}:{first}"
+    count =
+      ((last else first).to_int() else panic("a slot")) - (first.to_int() else panic("a slot")) + 1
+    if words[2] != "empty" {
+      expect words[2] == if count == 2 { "double" } else { "single" }
+    }
+
+    row.grow_by(count, if words[2] == "empty" { "" } else { words[3] })
+  }
+
+  row
+}
