@@ -1,8 +1,8 @@
 // These tests run the real main on a simulated machine.
 import random
 import server/scenarios {
-  CommandResult, check_all_or_nothing, check_concurrent, count_files_containing, power_loss,
-  read_file_bytes, remove_file, run_command, set_disk_fault, write_file,
+  CommandResult, check_all_or_nothing, check_concurrent, count_files_containing, main_host,
+  power_loss, read_file_bytes, remove_file, run_command, set_disk_fault, write_file,
 }
 import ./model { Key, Machine, Model, Plan, Step }
 
@@ -330,6 +330,37 @@ test "a change that's reported as failed wasn't made, unless the message is in d
     if outcome.exit_code == 3 and not outcome.stderr.contains("may or may not be saved") {
       expect run_command("sheet M1 radio").stdout == radio_sheet
     }
+  })
+}
+
+// A simulation's disk recovers in time for a failed record to be taken out again. This one doesn't.
+test "if the disk dies during a change, the exit code and the message tell the truth"
+    with scenarios {
+  with_radio(() => {
+    loses_power = each(false, true)
+    var outcomes = Set<Text>()
+    for working_calls in 0..30 {
+      main_host().edit_disk(disk => { disk.failing_changes = [working_calls] + List.filled(99, 0) })
+      outcome = run_command("assign M1 radio 2:1 U1")
+      main_host().edit_disk(disk => disk.failing_changes.clear())
+      if loses_power { power_loss() }
+
+      was_saved = run_command("remove M1 radio 2:1").exit_code == 0
+      if outcome.exit_code == 0 {
+        expect was_saved
+        outcomes.add("done")
+      } else if outcome.stderr.contains("may or may not be saved") {
+        expect outcome.exit_code == 3
+        outcomes.add("in doubt")
+      } else {
+        expect outcome.exit_code == 3 and not was_saved
+        outcomes.add("failed")
+      }
+
+      expect run_command("sheet M1 radio").stdout == radio_sheet
+    }
+
+    expect outcomes == Set.of(["done", "failed", "in doubt"])
   })
 }
 
