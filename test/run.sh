@@ -27,7 +27,16 @@ expect_text out '1     2-3    double  J4'
 
 # A mistyped folder isn't created.
 expect_exit 1 "$PROGRAM" --data dta assign M1 radio 1:1 R1
+expect_exit 0 "$PROGRAM" --data dta list
 test ! -e dta
+
+# Nobody else can read or change the journal.
+test "$(ls -l data/layouts.0 data/layouts.1 | cut -c 1-10 | sort -u)" = -rw-------
+
+# A sheet that couldn't be written isn't reported as printed.
+if [ -c /dev/full ]; then
+  expect_exit 3 sh -c '"$PROGRAM" sheet M1 radio > /dev/full'
+fi
 
 expect_exit 0 "$PROGRAM" --help
 expect_text out usage
