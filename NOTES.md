@@ -16,6 +16,7 @@
 5. A copy has exactly the feeders of its original, and never overwrites a layout unless asked to.
 6. A change that was reported as done is never lost, even if others work at the same time.
 7. After a crash at any moment, every layout is exactly as some completed change left it.
+8. A journal that an earlier build wrote opens with the same layouts, even if a rule has changed.
 
 ## Other rules that a user would notice
 - Either slot of a double-width feeder names it for `move` and `remove`. The slot that it moves to

@@ -34,27 +34,44 @@ The exit code is 0 if the command was done, 1 if the rules refused it, 2 for a m
 line, and 3 if the files or the output failed.
 
 ## What's proved
+Of the layouts in memory:
 - No slot of a layout holds parts of two feeders, and every feeder lies wholly in one bank.
-- A reel is assigned exactly when its layout exists and its feeder has room, and it goes in the
-  slot that was asked for.
-- Assigning, moving or removing one reel leaves every other feeder where it was, and no change
-  alters another layout.
-- A change that the rules refuse leaves every layout as it was, and isn't committed.
-- A copy equals its original, and overwrites a layout only if that was asked for.
-- All of a machine's layouts have the same banks.
-- Saving a change succeeds only after the journal has confirmed a record.
+- A reel is assigned exactly when its layout exists and its feeder has room. A feeder is removed
+  exactly when the slot has one, and moved exactly when it also has room where it's going.
+- Each of those does just what was asked. No other feeder is moved, added or lost.
+- A layout is created exactly when it's new and its machine has no layout with other banks. It's
+  empty, and has the banks that were asked for. So all of a machine's layouts have the same banks.
+- A copy is accepted exactly when its original exists, it goes elsewhere, the machine there has no
+  layout with other banks, and it overwrites nothing or was asked to. It equals its original.
+- A layout is deleted exactly when it exists, and is empty or the deletion is forced.
+- No change alters another layout, and one that's refused leaves every layout as it was.
 
-The claims about layouts are about those in memory. Saved changes are replayed through the same
-rules on every run, so a journal that breaks them is reported as damaged.
+Of saving:
+- A run gives the journal at most one record, which holds just the change that its parsed command
+  line asks for. `sheet`, `list` and a run that exits with 1 give it none.
+- A change exits with 0 exactly when the journal has confirmed its record.
+- Replaying that record on the same layouts has the effect that the command had.
+- Replaying a checkpoint's records gives back every layout, and no other. A checkpoint is only made
+  after the change has been journaled.
+
+The proofs of saving stop at the `server/wal` library: they're about the records that go in and
+come out, and not about the files. They don't say that a valid command gets as far as being saved.
+
+## What's checked at run time
+Saved changes are replayed through the rules on every run, so a journal that breaks them is
+reported as damaged. Names and numbers are checked as they're read, from the command line or a file.
 
 ## What's only tested
-- That the journal and its checkpoints give back the layouts that were saved.
+- That the files give back the records that were saved, in order and in the right folder.
 - That a change is all or nothing under a kill, a power cut or a failing disk. This is simulated at
-  each file operation of each kind of change.
+  each file operation of each kind of change, and of a folder's first three checkpoints.
+- That after exit code 3 a change wasn't made, unless the message says that it may have been.
+- That a lost file or a damaged checkpoint is reported.
 - That commands which run at the same time act as if they took turns.
-- Reading the command line, and what the sheet and the list show. The exit codes and sheets are
-  compared with a plain model.
+- That journals which an earlier build wrote open as they were. old_journals/ has the samples.
+- Reading the command line, accepting a valid command, and what the sheet and the list show. Every
+  command is compared with a plain model, across checkpoints and power cuts.
 
 ## The code
 src/rules has the slot rules and does no input or output, src/storage has the journal, and
-src/command has the command line and what it prints.
+src/command has the command line and what it prints. The plain model is src/model.tests.
