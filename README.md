@@ -47,8 +47,8 @@ Of the layouts in memory:
 - No change alters another layout, and one that's refused leaves every layout as it was.
 
 Of saving:
-- A run gives the journal at most one record, which holds just the change that its parsed command
-  line asks for. `sheet`, `list` and a run that exits with 1 give it none.
+- A run appends at most one record to the journal, which holds just the change that its parsed
+  command line asks for. `sheet`, `list` and a run that exits with 1 append none.
 - A change exits with 0 exactly when the journal has confirmed its record.
 - Replaying that record on the same layouts has the effect that the command had.
 - Replaying a checkpoint's records gives back every layout, and no other. A checkpoint is only made

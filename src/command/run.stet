@@ -26,6 +26,7 @@ pub fn from_command_line() -> u8 {
   }
 
   claim wal.BlockingLog.append.calls.size <= 1
+  claim before wal.BlockingLog.checkpoint_if_due(_, _) { wal.BlockingLog.append returned _ }
 
   // A change exits with 0 exactly when the journal has confirmed it, and a refused one isn't saved.
   claim every cli.read<Options> returned given {
