@@ -340,9 +340,7 @@ test "if the disk dies during a change, the exit code and the message tell the t
     loses_power = each(false, true)
     var outcomes = Set<Text>()
     for working_calls in 0..30 {
-      main_host().edit_disk(disk => { disk.failing_changes = [working_calls] + List.filled(99, 0) })
-      outcome = run_command("assign M1 radio 2:1 U1")
-      main_host().edit_disk(disk => disk.failing_changes.clear())
+      outcome = run_on_dying_disk("assign M1 radio 2:1 U1", working_calls)
       if loses_power { power_loss() }
 
       was_saved = run_command("remove M1 radio 2:1").exit_code == 0
@@ -430,6 +428,35 @@ test "a sheet that was printed on a full disk still holds after a power cut" wit
     power_loss()
     set_disk_fault(:ok)
     expect run_command("sheet M1 radio").stdout == printed.stdout
+  })
+}
+
+// Runs a command on a disk that stops taking writes after this many, until the command has ended.
+fn run_on_dying_disk(arguments: Str, working_calls: Int) -> CommandResult {
+  main_host().edit_disk(disk => { disk.failing_changes = [working_calls] + List.filled(99, 0) })
+  outcome = run_command(arguments)
+  main_host().edit_disk(disk => disk.failing_changes.clear())
+  outcome
+}
+
+fn set_free_bytes(count: Int) {
+  main_host().edit_disk(disk => { disk.free_bytes = count })
+}
+
+fn warns_of_power_cut(outcome: CommandResult) -> Bool {
+  outcome.stderr.contains("may show now and be gone after a power cut")
+}
+
+test "a sheet that shows a change in doubt warns if a power cut could take it back" with scenarios {
+  with_radio(() => {
+    reel = "x".repeat(4096)  // Its record reaches a new block, which a failed sync loses for good.
+    _ = run_on_dying_disk("assign M1 radio 2:1 {reel}", each(0..30))
+    set_free_bytes(0)
+    printed = run_command("sheet M1 radio")
+    expect printed.exit_code == 0
+    power_loss()
+    still_shows = run_command("sheet M1 radio").stdout.contains(reel)
+    expect still_shows == printed.stdout.contains(reel) or warns_of_power_cut(printed)
   })
 }
 
