@@ -460,6 +460,38 @@ test "a sheet that shows a change in doubt warns if a power cut could take it ba
   })
 }
 
+// An engineer learns whether a change was saved from the sheet, from the list or by repeating it.
+test "whatever a command says of a change in doubt holds after a power cut, unless it warns"
+    with scenarios {
+  scenarios.run(main, autostart: false, () => {
+    // With this name each record reaches a new block, which a failed sync loses for good.
+    product = "x".repeat(4096)
+    starts_journal("create M1 {product} --banks 4,4")
+    succeeds("assign M1 {product} 1:2 J4 --double")
+    change = each(Write.all).arguments.replace("radio", product)
+    _ = run_on_dying_disk(change, each(0..16))
+
+    has_room = each(false, true)
+    if not has_room { set_free_bytes(0) }
+    question = each("sheet M1 {product}", "list", change)
+    answer = run_command(question)
+    if has_room {
+      expect answer.exit_code != 3 and not warns_of_power_cut(answer)
+    }
+
+    if answer.exit_code == 3 or warns_of_power_cut(answer) { return }
+
+    power_loss()
+    set_free_bytes(1_000_000)
+    again = run_command(question)
+    if question == change {
+      expect again.exit_code == 1  // Whether the repeat was done or refused, the change was there.
+    } else {
+      expect again.exit_code == answer.exit_code and again.stdout == answer.stdout
+    }
+  })
+}
+
 // These were written by old_journals/write.sh. If a new rule makes this test fail, it would lock a
 // floor out of its layouts or alter them, so keep the old rule for saved changes.
 const first_build = embed "../old_journals/27e0c95/"
