@@ -29,6 +29,9 @@
 - A change that succeeds prints nothing, except that the first one in a folder says that it has
   started a journal. Only `create` starts one, and a folder without one has no layouts.
 - After exit code 3 a change wasn't made, unless the message says that it may or may not be saved.
+- On a full disk, `sheet` and `list` still print. If the journal has no room to recover, every
+  command warns on standard error that an earlier failed change may show now and be gone after a
+  power cut.
 - Commands on one folder wait their turn, with no time limit.
 - The journal's files are private to the user who created them. `sheet` and `list` need to write
   them too, because they finish the recovery from a crash before they print.

@@ -66,6 +66,7 @@ reported as damaged. Names and numbers are checked as they're read, from the com
 - That a change is all or nothing under a kill, a power cut or a failing disk. This is simulated at
   each file operation of each kind of change, and of a folder's first three checkpoints.
 - That after exit code 3 a change wasn't made, unless the message says that it may have been.
+- That what a sheet, a list or a refusal says still holds after a power cut, unless it warns.
 - That a lost file or a damaged checkpoint is reported.
 - That commands which run at the same time act as if they took turns.
 - That journals which an earlier build wrote open as they were. old_journals/ has the samples.

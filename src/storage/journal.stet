@@ -43,6 +43,15 @@ pub fn begin(folder: Path) -> Edit {
   lock = io.lock("{folder}/")
   var draft = Floor.new()
   log = wal.open_blocking(folder, journal_name, record => replay(edit draft, record))
+
+  // The log needs room for a copy of itself to make sure of what a failed run left. Without it the
+  // layouts can still be read, so that a full disk doesn't stop the line.
+  if not log.is_ok() {
+    Log.line(
+      "journal: disk full, so an earlier failed change may show now and be gone after a power cut"
+    )
+  }
+
   Edit { log, lock, draft }
 }
 
@@ -109,8 +118,8 @@ pub fn exists(folder: Path) -> Bool {
 
 // Returns the layouts as the last committed edit left them.
 //
-// This opens the journal as an edit does, which syncs any record that a killed run left behind.
-// `wal.read` doesn't, so a power cut could take back a sheet that an operator already has.
+// This opens the journal as an edit does, which syncs any record that a killed run left behind, or
+// warns that it can't. With `wal.read`, a power cut could silently take back a printed sheet.
 pub fn read(folder: Path) -> Floor {
   if not exists(folder) { return Floor.new() }
   Edit { log, lock, draft, .. } = begin(folder)
