@@ -88,6 +88,15 @@ test "a malformed command line exits with 2" with scenarios {
   })
 }
 
+test "a copy doesn't go to a machine that only looks like the sister" with scenarios {
+  with_radio(() => {
+    succeeds("create M2 radio --banks 4,4")
+
+    // A spreadsheet's export begins with this byte-order mark.
+    expect run_command("copy M1 radio \u{feff}M2 --replace").exit_code == 2
+  })
+}
+
 test "each folder has its own layouts" with scenarios {
   with_radio(() => {
     is_refused("--data other assign M1 radio 1:4 X", "M1 has no layout for radio")
