@@ -97,6 +97,37 @@ test "a copy doesn't go to a machine that only looks like the sister" with scena
   })
 }
 
+// Each way to bring in a name, which takes the place of NAME.
+const namings: List<Text> = [
+  "create NAME radio --banks 4,4",
+  "create M1 NAME --banks 4,4",
+  "assign M1 radio 2:1 NAME",
+  "copy M1 radio NAME",
+]
+
+// Marks, zero-width spaces and joiners, a soft hyphen, selectors, fillers and a tag.
+const invisible_chars =
+  "\u{feff}\u{200e}\u{200b}\u{200c}\u{200d}\u{2060}\u{34f}\u{ad}\u{fe0f}\u{e0100}\u{3164}\u{e0041}"
+
+test "no command brings in a name with a character that a sheet wouldn't show" with scenarios {
+  with_radio(() => {
+    naming = each(namings)
+    for char in invisible_chars.chars {
+      for name in ["{char}", "{char}M2", "M{char}2", "M2{char}"] {
+        expect run_command(naming.replace("NAME", name)).exit_code == 2
+      }
+    }
+  })
+}
+
+test "names in any script are taken as they're written" with scenarios {
+  with_radio(() => {
+    name = each("10k 0402", "4.7µF/±5%", "Süd", "Su\u{308}d", "基板 A", "기판", "لوحة", "बोर्ड")
+    succeeds(each(namings).replace("NAME", "'{name}'"))
+    expect (run_command("list").stdout + run_command("sheet M1 radio").stdout).contains(name)
+  })
+}
+
 test "each folder has its own layouts" with scenarios {
   with_radio(() => {
     is_refused("--data other assign M1 radio 1:4 X", "M1 has no layout for radio")
