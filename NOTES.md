@@ -25,7 +25,8 @@
 - A copy keeps the product's name. A machine that has no layouts yet takes the original's banks, and
   a machine's banks are forgotten when its last layout is deleted.
 - Names are compared exactly, so M1 and m1 are two machines. A name can't be blank, begin or end
-  with a space, or hold a control character.
+  with a space, or hold a control character. A new one can't hold an invisible character either,
+  such as a zero-width space or joiner, but a layout that has one in its name can still be used.
 - A change that succeeds prints nothing, except that the first one in a folder says that it has
   started a journal. Only `create` starts one, and a folder without one has no layouts.
 - After exit code 3 a change wasn't made, unless the message says that it may or may not be saved.

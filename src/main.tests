@@ -573,6 +573,24 @@ test "a journal that an earlier build wrote opens as it was, and takes more chan
   })
 }
 
+// That build let a name hold invisible characters. It created this layout, and assigned one reel.
+const invisible_names = embed "../old_journals/73a5e8a/"
+
+test "a layout with invisible characters in its names can still be used" with scenarios {
+  scenarios.run(main, autostart: false, () => {
+    for (file, contents) in invisible_names { write_file("data/{file}", contents) }
+    layout = "\u{feff}M1 radio\u{200b}"
+    force_checkpoint()
+    expect run_command("sheet {layout}").stdout.contains("1     1      single  R\u{ad}1\n")
+
+    succeeds("assign {layout} 1:2 R2")
+    succeeds("remove {layout} 1:1")
+    succeeds("move {layout} 1:2 1:1")
+    succeeds("copy {layout} M1")
+    succeeds("delete {layout} --force")
+  })
+}
+
 type Event = command(Step) | checkpoint | power_cut
 
 // Runs these events on the program and on the model, from where both machines have a radio layout.

@@ -1,6 +1,6 @@
 // The command line.
 import cli
-import rules/names { Name }
+import rules/names { Name, NewName }
 import rules/slots { Banks, Positive, Slot }
 
 // Keeps a feeder layout for each machine and product. A slot is written BANK:SLOT, such as 2:7.
@@ -13,15 +13,15 @@ pub Options is cli.Cli { data as "--data FOLDER", command as "COMMAND" }
 
 pub type Command =
   // start an empty layout
-  | create(machine: Name, product: Name, Create)
+  | create(machine: NewName, product: NewName, Create)
   // put a reel in a slot
-  | assign(machine: Name, product: Name, slot: Slot, reel: Name, Assign)
+  | assign(machine: Name, product: Name, slot: Slot, reel: NewName, Assign)
   // move the feeder in FROM, to start at TO
   | move(machine: Name, product: Name, from: Slot, to: Slot)
   // take a feeder out
   | remove(machine: Name, product: Name, slot: Slot)
   // copy a layout to a sister machine
-  | copy_to(machine: Name, product: Name, sister: Name, CopyTo)
+  | copy_to(machine: Name, product: Name, sister: NewName, CopyTo)
   // delete a layout
   | delete(machine: Name, product: Name, Delete)
   // print the setup sheet

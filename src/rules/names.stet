@@ -3,7 +3,7 @@ pub module
 
 import unicode
 
-// Operators match these against labels, so a name can't hold what a sheet wouldn't show.
+// Any name that a journal may hold. A stricter rule here would make old journals unreadable.
 pub type Name = Text
   where is_name(it), "can't be blank, begin or end with a space, or hold a control character"
 
@@ -11,6 +11,15 @@ fn is_name(text: Str) -> Bool {
   not text.is_empty()
     and unicode.trim(text) == text
     and not text.chars.any(char => char.is_unsafe_to_print())
+}
+
+// A name that's being brought in. Operators match these against labels, so one can't hold what a
+// sheet wouldn't show.
+pub type NewName = Name
+  where is_all_visible(it), "can't hold an invisible character, such as a zero-width space"
+
+fn is_all_visible(text: Str) -> Bool {
+  not text.chars.any(char => unicode.is_default_ignorable(char))
 }
 
 test "a name is one line of text, with no space at either end" {
