@@ -136,6 +136,14 @@ test "each folder has its own layouts" with scenarios {
   })
 }
 
+test "a journal's file that's named in place of its folder isn't taken for an empty floor"
+    with scenarios {
+  with_radio(() => {
+    outcome = run_command("--data data/layouts.0 list")
+    expect outcome.exit_code == 3 and outcome.stdout == ""
+  })
+}
+
 test "feeders are moved and removed by either of their slots" with scenarios {
   with_radio(() => {
     is_refused(
