@@ -215,6 +215,18 @@ table Write | arguments: Str {
 
 const reads: List<Text> = ["list", "sheet M1 radio", "sheet M2 radio"]
 
+test "no command answers from a folder that it can't look in" with scenarios {
+  with_radio(() => {
+    write_file("notes.txt", "")
+    main_host().edit_disk(disk => { disk.denied = ["data"] })
+    folder = each("notes.txt", "notes.txt/", "notes.txt/below", "data")
+    for arguments in reads + Write.all.map(write => "{write.arguments}") {
+      outcome = run_command("--data {folder} {arguments}")
+      expect outcome.exit_code == 3 and outcome.stdout == ""
+    }
+  })
+}
+
 // Tries a kill, a power cut and a failing disk at each of a change's file operations.
 fn is_all_or_nothing(write: Write) {
   with_radio(() => check_all_or_nothing(write.arguments, reads: reads))

@@ -30,6 +30,17 @@ expect_exit 1 "$PROGRAM" --data dta assign M1 radio 1:1 R1
 expect_exit 0 "$PROGRAM" --data dta list
 test ! -e dta
 
+# A link to the folder is followed, and one that leads nowhere isn't taken for an empty folder.
+ln -s data linked
+expect_exit 0 "$PROGRAM" --data linked sheet M1 radio
+ln -s unmounted broken
+expect_exit 3 "$PROGRAM" --data broken list
+expect_exit 3 "$PROGRAM" --data broken sheet M1 radio
+expect_exit 3 "$PROGRAM" --data broken remove M1 radio 1:2
+mkdir elsewhere
+ln -s unmounted elsewhere/data
+(cd elsewhere && expect_exit 3 "$PROGRAM" list)
+
 # Nobody else can read or change the journal.
 test "$(ls -l data/layouts.0 data/layouts.1 | cut -c 1-10 | sort -u)" = -rw-------
 
