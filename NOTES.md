@@ -29,6 +29,8 @@
   such as a zero-width space or joiner, but a layout that has one in its name can still be used.
 - A change that succeeds prints nothing, except that the first one in a folder says that it has
   started a journal. Only `create` starts one, and a folder without one has no layouts.
+- A missing folder has no layouts. A file in its place, or a link that leads nowhere, stops every
+  command with exit code 3.
 - After exit code 3 a change wasn't made, unless the message says that it may or may not be saved.
 - On a full disk, `sheet` and `list` still print. If the journal has no room to recover, every
   command warns on standard error that an earlier failed change may show now and be gone after a

@@ -111,9 +111,16 @@ fn close(take log: wal.BlockingLog, take lock: io.Lock) {
 }
 
 // Whether any edit has been begun in `folder`. The log is two files, and if one of them has been
-// lost, that's for `begin` to report.
+// lost, that's for `begin` to report. Fails if `folder` is a file, or a link that leads nowhere.
 pub fn exists(folder: Path) -> Bool {
-  io.exists("{folder}/{journal_name}.0") or io.exists("{folder}/{journal_name}.1")
+  // This is asked first, since another run may make the folder just after the listing has failed.
+  has_entry = io.exists(folder)
+  names = io.list_names(folder) catch e {
+    if e.reason is :missing and not has_entry { return false }
+    fail e
+  }
+
+  names.has("{journal_name}.0") or names.has("{journal_name}.1")
 }
 
 // Returns the layouts as the last committed edit left them.
