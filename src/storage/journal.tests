@@ -43,6 +43,15 @@ test "a record that breaks the rules isn't replayed" {
   expect not replay(edit floor, bytes.encode(Record { changes: [:create(radio, [4]), assign(4)] }))
 }
 
+test "a journal with such a record is reported as damaged, and isn't read without it" {
+  edit_with([:create(radio, [4])]).commit()
+  var log = wal.open_blocking("data", journal_name, _ => true)
+  log.append(bytes.encode(Record { changes: [assign(4)] }))
+  _ = take log
+
+  expect read("data") fails error.Error { cause: :damaged, .. }
+}
+
 test "checkpoints keep the files small, and every layout as it was" {
   sister = LayoutId { machine: "M2", product: "radio" }
   emptied = LayoutId { machine: "M3", product: "clock" }
