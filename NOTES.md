@@ -6,6 +6,20 @@
   the same banks. A machine that is refitted needs a new name, or its old layouts deleted.
 - **May one reel be in two feeders of a layout?** The spec doesn't forbid it, and a line may name
   reels by part number and load a busy part twice. So it's allowed.
+- **Should a journal that has lost its end be refused?** A crash doesn't lose a finished change, but
+  a bad disk or a half-copied backup can cut off or overwrite the journal's end. It then opens with
+  exit code 0, without any of the changes after the damage, back as far as the last checkpoint. If
+  the cut falls between two records, nothing is said. Noticing it would take a second file, synced
+  with each change.
+- **Should `list` and `sheet` fail if the folder is missing?** Today it has no layouts, which is
+  right on the first day, but misleads after a mistyped `--data` or on a share that isn't mounted.
+- **Should names that look alike be one name?** Today M1 and m1 are two machines, and so are two
+  spellings of Süd, with ü as one character or as two. A copy to the wrong one makes a new machine
+  without a word, and the real one keeps its old sheet.
+- **Do engineers and operators share one account?** Only the user who started a journal can use it,
+  even to print a sheet, and a read-only backup has to be copied before it can be read.
+- **Should a sheet be refused when a full disk leaves it in doubt?** Today it prints with a warning
+  and exit code 0, so that the line can run. The warning isn't on the sheet itself.
 
 ## Rules that must always hold
 1. No slot holds parts of two feeders.
@@ -38,5 +52,5 @@
 - Commands on one folder wait their turn, with no time limit.
 - The journal's files are private to the user who created them. `sheet` and `list` need to write
   them too, because they finish the recovery from a crash before they print.
-- A damaged journal stops every command with exit code 3. But a journal that has only lost its end
-  looks like one that a crash cut short, and opens as an earlier change left it.
+- A damaged journal stops every command with exit code 3. But a journal whose end is lost or
+  overwritten looks like one that a crash cut short, and opens as an earlier change left it.

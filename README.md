@@ -51,11 +51,12 @@ Of saving:
   command line asks for. `sheet`, `list` and a run that exits with 1 append none.
 - A change exits with 0 exactly when the journal has confirmed its record.
 - Replaying that record on the same layouts has the effect that the command had.
-- Replaying a checkpoint's records gives back every layout, and no other. A checkpoint is only made
-  after the change has been journaled.
+- Replaying the records that are made for a checkpoint gives back every layout, and no other. A
+  checkpoint is only made after the change has been journaled.
 
-The proofs of saving stop at the `server/wal` library: they're about the records that go in and
-come out, and not about the files. They don't say that a valid command gets as far as being saved.
+The proofs of saving are about records, and not about the files. They don't say that a valid command
+gets as far as being saved, that a checkpoint's records are all handed to the journal, or that a run
+starts from the layouts that were saved. Those are only tested.
 
 ## What's checked at run time
 Saved changes are replayed through the rules on every run, so a journal that breaks them is
@@ -67,7 +68,8 @@ reported as damaged. Names and numbers are checked as they're read, from the com
   each file operation of each kind of change, and of a folder's first three checkpoints.
 - That after exit code 3 a change wasn't made, unless the message says that it may have been.
 - That what a sheet, a list or a refusal says still holds after a power cut, unless it warns.
-- That a lost file or a damaged checkpoint is reported.
+- That a damaged checkpoint is reported, and so is the loss of the file that holds the layouts while
+  the journal's other file remains. The loss of a journal's end can go unnoticed: see NOTES.md.
 - That commands which run at the same time act as if they took turns.
 - That journals which an earlier build wrote open as they were. old_journals/ has the samples.
 - Reading the command line, accepting a valid command, and what the sheet and the list show. Every
