@@ -479,6 +479,20 @@ test "a checkpoint that's cut short or altered at any byte is reported" with sce
   })
 }
 
+test "a journal that has lost its end doesn't print a sheet" with scenarios {
+  run_as_written()
+  scenarios.run(main, autostart: false, () => {
+    starts_journal("create M1 radio --banks 30,30,30,30")
+    for at in 0..95 {
+      succeeds("assign M1 radio {at / 30 + 1}:{at % 30 + 1} RC0402-{at.zero_pad(4)}")
+    }
+
+    write_file("data/layouts.0", file_bytes("data/layouts.0")[..4096])
+    finds_damage("list")
+    finds_damage("sheet M1 radio")
+  })
+}
+
 test "a sheet that was printed on a full disk still holds after a power cut" with scenarios {
   with_radio(() => {
     simulate(() => { _ = run_command("move M1 radio 1:2 2:2") })
