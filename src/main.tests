@@ -493,6 +493,97 @@ test "a journal that has lost its end doesn't print a sheet" with scenarios {
   })
 }
 
+type Files = Map<Text, List<u8>>
+
+fn files_in(folder: Str) -> Files {
+  var files = main_host().edit_disk(disk => copy disk.files)
+  files.retain((path, _) => path.starts_with("{folder}/"))
+  files
+}
+
+fn restore(backup: Files) {
+  for path, _ in files_in("data") { remove_file(path) }
+  for path, contents in backup { write_file(path, contents) }
+}
+
+// Expects a command to answer as it did before some damage, or else to refuse and touch nothing.
+fn answers_or_refuses(arguments: Str, answer: CommandResult) {
+  found = files_in("data")
+  outcome = run_command(arguments)
+  expect not outcome.stderr.contains("stet doc")
+  if outcome.exit_code == 3 {
+    expect outcome.stdout == "" and outcome.stderr.contains("finished changes are missing")
+    expect files_in("data") == found
+  } else {
+    expect outcome.exit_code == answer.exit_code and outcome.stdout == answer.stdout
+  }
+}
+
+// Tries a command with each of the journal's files in turn replaced by each of its damaged forms.
+fn survives_damage(arguments: Str, damaged_forms: fn([u8]) -> List<List<u8>>) {
+  backup = files_in("data")
+  answer = run_command(arguments)
+  for path, contents in backup {
+    restore(backup)
+    remove_file(path)
+    answers_or_refuses(arguments, answer)
+    for damaged in damaged_forms(contents) {
+      restore(backup)
+      write_file(path, damaged)
+      answers_or_refuses(arguments, answer)
+    }
+  }
+
+  restore(backup)
+  expect run_command(arguments) == answer and answer.exit_code != 3
+}
+
+type Harm = cut_short | zeroed_to_the_end | filled_to_the_end | one_bit_flipped
+
+// The file with this harm done at each byte, as far as the zeros that pad it.
+fn Harm.at_each_byte(self, file: [u8]) -> List<List<u8>> {
+  List.filled_by((file.find_last_where(byte => byte != 0) else -1) + 1, at => match self {
+    :cut_short => copy file[..at]
+    :zeroed_to_the_end => concat([file[..at], List.filled(file.size - at, u8(0))])
+    :filled_to_the_end => concat([file[..at], "x".repeat(file.size - at)])
+    :one_bit_flipped => concat([file[..at], [file[at] ^ 1], file[at + 1..]])
+  })
+}
+
+test "with a file harmed at any byte, a journal shows every finished change or is refused"
+    with scenarios {
+  run_as_written()
+  with_radio(() => {
+    for _ in 0..each(0, 1, 2) { force_checkpoint() }
+
+    // The last change gives back an earlier sheet, which mustn't vouch for the one between.
+    succeeds("assign M1 radio 2:1 U1")
+    succeeds("remove M1 radio 2:1")
+    harm = each(Harm.all)
+    survives_damage("sheet M1 radio", file => harm.at_each_byte(file))
+  })
+}
+
+test "so it is for every command, with a file overwritten by an older one or another journal's"
+    with scenarios {
+  run_as_written()
+  with_radio(() => {
+    // The other journal has more changes, and its last is the same as this one's.
+    starts_journal("--data other create M1 radio --banks 4,4", "other")
+    for slot in 1..=4 { succeeds("--data other assign M1 radio 1:{slot} X") }
+    succeeds("--data other assign M1 radio 2:4 U2")
+    var strays = files_in("other").values() + files_in("data").values()
+
+    for _ in 0..each(0, 1, 2) {
+      force_checkpoint()
+      strays += files_in("data").values()
+    }
+
+    succeeds("assign M1 radio 2:4 U2")
+    survives_damage(each(reads + Write.all.map(write => "{write.arguments}")), _ => copy strays)
+  })
+}
+
 test "a sheet that was printed on a full disk still holds after a power cut" with scenarios {
   with_radio(() => {
     simulate(() => { _ = run_command("move M1 radio 1:2 2:2") })
@@ -604,6 +695,17 @@ test "a journal that an earlier build wrote opens as it was, and takes more chan
     // This build then checkpoints what the earlier one saved.
     force_checkpoint()
     expect sample_layouts() == printed
+  })
+}
+
+test "an earlier build's journal is protected from its next change on" with scenarios {
+  run_as_written()
+  scenarios.run(main, autostart: false, () => {
+    journal = each("changes", "checkpoint")
+    for file in ["layouts.0", "layouts.1"] { write_file("data/{file}", sample("{journal}/{file}")) }
+    older = files_in("data").values()
+    succeeds("assign M1 radio 2:1 U9")
+    survives_damage("sheet M1 radio", _ => copy older)
   })
 }
 
