@@ -6,11 +6,6 @@
   the same banks. A machine that is refitted needs a new name, or its old layouts deleted.
 - **May one reel be in two feeders of a layout?** The spec doesn't forbid it, and a line may name
   reels by part number and load a busy part twice. So it's allowed.
-- **Should a journal that has lost its end be refused?** A crash doesn't lose a finished change, but
-  a bad disk or a half-copied backup can cut off or overwrite the journal's end. It then opens with
-  exit code 0, without any of the changes after the damage, back as far as the last checkpoint. If
-  the cut falls between two records, nothing is said. Noticing it would take a second file, synced
-  with each change.
 - **Should `list` and `sheet` fail if the folder is missing?** Today it has no layouts, which is
   right on the first day, but misleads after a mistyped `--data` or on a share that isn't mounted.
 - **Should names that look alike be one name?** Today M1 and m1 are two machines, and so are two
@@ -31,6 +26,8 @@
 6. A change that was reported as done is never lost, even if others work at the same time.
 7. After a crash at any moment, every layout is exactly as some completed change left it.
 8. A journal that an earlier build wrote opens with the same layouts, even if a rule has changed.
+9. A journal with one file cut short or overwritten either shows every finished change or is refused.
+10. A crash or a power cut alone never makes a journal be refused as damaged.
 
 ## Other rules that a user would notice
 - Either slot of a double-width feeder names it for `move` and `remove`. The slot that it moves to
@@ -52,5 +49,8 @@
 - Commands on one folder wait their turn, with no time limit.
 - The journal's files are private to the user who created them. `sheet` and `list` need to write
   them too, because they finish the recovery from a crash before they print.
-- A damaged journal stops every command with exit code 3. But a journal whose end is lost or
-  overwritten looks like one that a crash cut short, and opens as an earlier change left it.
+- A damaged last_change stops every command with exit code 3, even if the layouts are all there,
+  since nothing then shows that they are.
+- A change that was journaled, but couldn't be noted in last_change, exits with 3 and says that it
+  may or may not be saved. The next command notes it, or warns on standard error that it can't.
+- Once this build has changed a journal, going back to an earlier build isn't supported.

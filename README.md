@@ -33,6 +33,27 @@ the whole folder while no command is running.
 The exit code is 0 if the command was done, 1 if the rules refused it, 2 for a malformed command
 line, and 3 if the files or the output failed.
 
+## Damage
+A journal is three files. layouts.0 and layouts.1 hold the changes, and last_change says how far the
+finished ones go. If a bad disk or an interrupted copy has taken any of those, every command says
+that finished changes are missing, exits with 3 and leaves the files as they are. Put the damaged
+folder aside, and restore a backup whole, into an empty folder.
+
+With no backup, you can carry on with what's left. Any of the latest changes may be gone, and
+nothing will warn of that again, so check every sheet before the line uses it.
+1. Keep a copy of the folder, and then delete last_change from it. The next change makes a new one.
+2. If it's still refused, the damage isn't only at the end. Cut the larger of layouts.0 and
+   layouts.1 shorter, as `truncate -s -1000 FILE` does, until `list` works. That gives up every
+   change after the damage.
+3. If no length works, the damage is in the snapshot of all the layouts that the file begins with.
+   They then have to be entered again, in a new folder.
+
+These losses can't be noticed:
+- The end of a journal that has no last_change. That's one that only an earlier build has changed,
+  or one that has lost that file as well, as an interrupted copy may have.
+- The latest changes, if last_change has gone back to an older copy too, as it does when an old
+  backup is restored. The same goes for a whole folder that's replaced by another journal's.
+
 ## What's proved
 Of the layouts in memory:
 - No slot of a layout holds parts of two feeders, and every feeder lies wholly in one bank.
@@ -49,7 +70,8 @@ Of the layouts in memory:
 Of saving:
 - A run appends at most one record to the journal, which holds just the change that its parsed
   command line asks for. `sheet`, `list` and a run that exits with 1 append none.
-- A change exits with 0 exactly when the journal has confirmed its record.
+- A change exits with 0 exactly when the journal has confirmed its record, and last_change has then
+  been saved.
 - Replaying that record on the same layouts has the effect that the command had.
 - Replaying the records that are made for a checkpoint gives back every layout, and no other. A
   checkpoint is only made after the change has been journaled.
@@ -68,8 +90,9 @@ reported as damaged. Names and numbers are checked as they're read, from the com
   each file operation of each kind of change, and of a folder's first three checkpoints.
 - That after exit code 3 a change wasn't made, unless the message says that it may have been.
 - That what a sheet, a list or a refusal says still holds after a power cut, unless it warns.
-- That a damaged checkpoint is reported, and so is the loss of the file that holds the layouts while
-  the journal's other file remains. The loss of a journal's end can go unnoticed: see NOTES.md.
+- That a journal with one file cut short, overwritten or removed shows every finished change, or is
+  refused and left as it is. Damage is tried at each byte, and with older and foreign files.
+- That a crash or a power cut alone never gets a journal refused, in the simulations above.
 - That commands which run at the same time act as if they took turns.
 - That journals which an earlier build wrote open as they were. old_journals/ has the samples.
 - Reading the command line, accepting a valid command, and what the sheet and the list show. Every

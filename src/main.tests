@@ -625,6 +625,16 @@ test "a sheet that shows a change in doubt warns if a power cut could take it ba
   })
 }
 
+test "a change in doubt is protected once a sheet has shown it" with scenarios {
+  with_radio(() => {
+    older = files_in("data").values()
+    _ = run_on_dying_disk("assign M1 radio 2:1 U1", each(0..30))
+    if each(false, true) { power_loss() }
+    expect run_command("sheet M1 radio").exit_code == 0
+    survives_damage("sheet M1 radio", _ => copy older)
+  })
+}
+
 // An engineer learns whether a change was saved from the sheet, from the list or by repeating it.
 test "whatever a command says of a change in doubt holds after a power cut, unless it warns"
     with scenarios {
@@ -666,6 +676,10 @@ fn sample(name: Str) -> List<u8> {
   contents
 }
 
+fn write_sample(journal: Str) {
+  for file in ["layouts.0", "layouts.1"] { write_file("data/{file}", sample("{journal}/{file}")) }
+}
+
 fn sample_layouts() -> Text {
   var printed = run_command("list").stdout
   for layout in [
@@ -686,8 +700,7 @@ fn sample_layouts() -> Text {
 test "a journal that an earlier build wrote opens as it was, and takes more changes"
     with scenarios {
   scenarios.run(main, autostart: false, () => {
-    journal = each("changes", "checkpoint")
-    for file in ["layouts.0", "layouts.1"] { write_file("data/{file}", sample("{journal}/{file}")) }
+    write_sample(each("changes", "checkpoint"))
     printed = sample("printed.txt").utf8_lossy()
     expect run_command("list").stderr == ""
     expect sample_layouts() == printed
@@ -701,11 +714,21 @@ test "a journal that an earlier build wrote opens as it was, and takes more chan
 test "an earlier build's journal is protected from its next change on" with scenarios {
   run_as_written()
   scenarios.run(main, autostart: false, () => {
-    journal = each("changes", "checkpoint")
-    for file in ["layouts.0", "layouts.1"] { write_file("data/{file}", sample("{journal}/{file}")) }
+    write_sample(each("changes", "checkpoint"))
     older = files_in("data").values()
     succeeds("assign M1 radio 2:1 U9")
     survives_damage("sheet M1 radio", _ => copy older)
+  })
+}
+
+test "whatever fails, that change is all or nothing" with scenarios {
+  scenarios.run(main, autostart: false, () => {
+    write_sample("changes")
+
+    // A run that stops short of the journal's first receipt leaves it to the next change.
+    check_all_or_nothing("assign M1 radio 2:1 U9", reads: reads, ignored_files: [
+      "data/last_change",
+    ])
   })
 }
 

@@ -18,6 +18,12 @@ expect_text() {
   grep -qF -- "$2" "$1" || { echo "expected '$2' in $1, but got: $(cat "$1")"; exit 1; }
 }
 
+# Sets $file and $offset to where a folder's log has this reel, which may be in either of its files.
+find_reel() {
+  file=$(grep -al "$2" "$1"/layouts.[01])
+  offset=$(grep -abo "$2" "$file" | cut -d : -f 1)
+}
+
 expect_exit 0 "$PROGRAM" create M1 radio --banks 4,4
 expect_exit 0 "$PROGRAM" assign M1 radio 1:2 J4 --double
 expect_exit 1 "$PROGRAM" assign M1 radio 1:4 U1 --double
@@ -42,7 +48,40 @@ ln -s unmounted elsewhere/data
 (cd elsewhere && expect_exit 3 "$PROGRAM" list)
 
 # Nobody else can read or change the journal.
-test "$(ls -l data/layouts.0 data/layouts.1 | cut -c 1-10 | sort -u)" = -rw-------
+test "$(ls -l data/layouts.0 data/layouts.1 data/last_change | cut -c 1-10 | sort -u)" = -rw-------
+
+# A backup opens, and a copy of it that's cut short is refused and left as it is.
+expect_exit 0 "$PROGRAM" assign M1 radio 2:1 SECOND
+expect_exit 0 "$PROGRAM" assign M1 radio 2:2 THIRD
+cp -R data backup
+expect_exit 0 "$PROGRAM" --data backup sheet M1 radio
+expect_text out THIRD
+cp -R data cut
+find_reel cut THIRD
+truncate -s "$offset" "$file"
+cp -R cut found
+expect_exit 3 "$PROGRAM" --data cut sheet M1 radio
+expect_text err 'finished changes are missing from cut'
+diff -r cut found
+
+# README.md's steps carry on with what's left, which is then protected again.
+rm cut/last_change
+expect_exit 0 "$PROGRAM" --data cut sheet M1 radio
+expect_text out '2     2-4    empty'
+expect_exit 0 "$PROGRAM" --data cut assign M1 radio 2:2 AGAIN
+find_reel cut AGAIN
+truncate -s "$offset" "$file"
+expect_exit 3 "$PROGRAM" --data cut list
+
+# Damage before the end takes their second step too.
+cp -R data holed
+find_reel holed SECOND
+printf xxx | dd of="$file" bs=1 seek="$offset" conv=notrunc 2> /dev/null
+rm holed/last_change
+expect_exit 3 "$PROGRAM" --data holed list
+truncate -s "$offset" "$file"
+expect_exit 0 "$PROGRAM" --data holed sheet M1 radio
+expect_text out '1     2-3    double  J4'
 
 # A sheet that couldn't be written isn't reported as printed.
 if [ -c /dev/full ]; then

@@ -1,6 +1,7 @@
-// How a refusal is put to the engineer.
+// How a refusal or a damaged journal is put to the engineer.
 import rules/floor { LayoutRefusal }
 import rules/layout { SlotRefusal }
+import storage/receipt
 import ./options { BankSizes }
 
 pub fn for_slot(refusal: SlotRefusal) -> Text {
@@ -27,4 +28,15 @@ pub fn for_layout(refusal: LayoutRefusal) -> Text {
     :has_feeders(id) =>
       "the layout for {id.product} on {id.machine} still has feeders, so it takes --force"
   }
+}
+
+const after_damage = "Restore a backup, or see Damage in README.md"
+
+pub fn for_damage(folder: Path) -> Text {
+  "the journal is damaged, and finished changes are missing from {folder}. {after_damage}"
+}
+
+pub fn for_unreadable_receipt(folder: Path) -> Text {
+  "the journal is damaged, and without {folder}/{receipt.file_name} it can't tell whether "
+    + "finished changes are missing. {after_damage}"
 }

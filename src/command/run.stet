@@ -10,6 +10,7 @@ import rules/layout { SlotRefusal }
 import rules/slots { Feeder }
 import server/wal
 import storage/journal
+import storage/receipt
 import ./messages
 import ./options { Command, Options }
 import ./sheet
@@ -26,11 +27,11 @@ pub fn from_command_line() -> u8 {
   }
 
   claim wal.BlockingLog.append.calls.size <= 1
-  claim before wal.BlockingLog.checkpoint_if_due(_, _) { wal.BlockingLog.append returned _ }
+  claim before wal.BlockingLog.checkpoint_if_due(_, _) { journal.is_confirmed() }
 
   // A change exits with 0 exactly when the journal has confirmed it, and a refused one isn't saved.
   claim every cli.read<Options> returned given {
-    asked_for(given.command) is none or (result == 0) == (wal.BlockingLog.append returned _)
+    asked_for(given.command) is none or (result == 0) == journal.is_confirmed()
   }
 
   claim if result == 1 { wal.BlockingLog.append never called }
@@ -45,6 +46,8 @@ pub fn from_command_line() -> u8 {
         exit_io_failed,
         "the change may or may not be saved, so check the sheet: {doubt.cause.operator_message()}",
       )
+      receipt.Unreadable(_) => report(exit_io_failed, messages.for_unreadable_receipt(folder))
+      error.Error(e) if e.cause is :damaged => report(exit_io_failed, messages.for_damage(folder))
       error.Error(e) => report(exit_io_failed, e.operator_message())
       io.Error(e) => report(exit_io_failed, "{e}")
     }
@@ -109,7 +112,7 @@ fn save(folder: Path, change: Change) {
   claim before journal.Edit.commit(_) { journal.Edit.apply(change: change) returned _ }
 
   // The journal gets one record, which holds this change and no other.
-  claim succeeds == (wal.BlockingLog.append returned _)
+  claim succeeds == journal.is_confirmed()
   claim before wal.BlockingLog.append(_, saved) { journal.is_record_of(saved, [change]) }
   claim wal.BlockingLog.append.calls.size <= 1
 

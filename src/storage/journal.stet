@@ -10,6 +10,7 @@ import io
 import rules/floor { Change, Floor, LayoutId, differs_only_in, is_allowed, is_made }
 import rules/layout { Layout }
 import server/wal
+import ./receipt { Stamp }
 
 const journal_name = "layouts"
 
@@ -30,6 +31,8 @@ pub spec fn is_record_of(saved: [u8], changes: List<Change>) -> Bool {
 pub unique type Edit {
   log: wal.BlockingLog,
   lock: io.Lock,
+  folder: Path,
+  stamp: Stamp,  // of the records that the log has
   draft: Floor,
   changes: List<Change> = [],
 } must finish
@@ -41,8 +44,16 @@ pub data InDoubt { cause: error.Error }
 pub fn begin(folder: Path) -> Edit {
   io.make_folders(folder)
   lock = io.lock("{folder}/")
+  if not exists(folder) { receipt.save(folder, receipt.blank) }
+  finished = receipt.load(folder)
+  stamp = check_log(folder, finished else receipt.blank)
+
   var draft = Floor.new()
-  log = wal.open_blocking(folder, journal_name, record => replay(edit draft, record))
+  log = wal.open_blocking(
+    folder,
+    journal_name,
+    record => receipt.is_stamp(record) or replay(edit draft, record),
+  )
 
   // The log needs room for a copy of itself to make sure of what a failed run left. Without it the
   // layouts can still be read, so that a full disk doesn't stop the line.
@@ -50,9 +61,31 @@ pub fn begin(folder: Path) -> Edit {
     Log.line(
       "journal: disk full, so an earlier failed change may show now and be gone after a power cut"
     )
+  } else if finished is some(behind) and behind != stamp {
+    // A run stopped short of its receipt. Its change shows from now on, so it mustn't be lost.
+    receipt.save(folder, stamp) catch e {
+      Log.line("journal: a loss of the last change wouldn't be noticed: {e}")
+    }
   }
 
-  Edit { log, lock, draft }
+  Edit { log, lock, folder, stamp, draft }
+}
+
+// Returns the stamp of the log's records, and fails unless they go at least as far as `finished`.
+// This only reads, whereas opening a damaged log would cut off what's left of its end.
+fn check_log(folder: Path, finished: Stamp) -> Stamp {
+  var stamp = receipt.blank, has_finished = finished == receipt.blank
+  wal.read(folder, journal_name, record => {
+    stamp = stamp.after(record)
+    if stamp == finished { has_finished = true }
+    true
+  }) catch error.Error { cause: :missing, .. } {}
+
+  if not has_finished {
+    fail error.new_with_cause(500, "the log has lost its end", :damaged)
+  }
+
+  stamp
 }
 
 // Adds a change to the edit, unless the rules refuse it.
@@ -69,9 +102,20 @@ pub fn Edit.apply(edit self, take change: Change) {
   @changes.push(change)
 }
 
-// Returns once the edit's changes are safe on disk.
+// Whether the log has confirmed a record, and a receipt has been saved since.
+pub spec fn is_confirmed() -> Bool {
+  wal.BlockingLog.append returned _
+    and after wal.BlockingLog.append(_, _) returned _ { receipt.save returned _ }
+}
+
+// Returns once the edit's changes are safe on disk, and their loss would be noticed.
 pub fn Edit.commit(take self) {
-  claim succeeds == (wal.BlockingLog.append returned _)
+  claim succeeds == is_confirmed()
+
+  // The receipt is for this record, and never gets ahead of the log.
+  claim before receipt.save(_, named) {
+    any wal.BlockingLog.append(_, saved) returned _ { named == (old @stamp).after(saved) }
+  }
 
   // The whole edit goes in one record, which is what makes it all or nothing.
   claim before wal.BlockingLog.append(_, saved) { is_record_of(saved, old @changes) }
@@ -82,19 +126,27 @@ pub fn Edit.commit(take self) {
     any wal.BlockingLog.append failed e { e.had_no_effect() }
   }
 
-  // The draft reaches a checkpoint only after its changes have been journaled.
-  claim before wal.BlockingLog.checkpoint_if_due(_, _) { wal.BlockingLog.append returned _ }
+  // The draft reaches a checkpoint only after its changes have been journaled. The checkpoint drops
+  // the record that the old receipt named, so it waits for the new one too.
+  claim before wal.BlockingLog.checkpoint_if_due(_, _) { is_confirmed() }
   claim before write_checkpoint(floor, _) { identical(floor, old @draft) }
 
-  Edit { log, lock, draft, changes } = take self
+  Edit { log, lock, folder, stamp, draft, changes } = take self
   var open_log = log
-  open_log.append(bytes.encode(Record { changes })) catch e {
+  record = bytes.encode(Record { changes })
+  open_log.append(record) catch e {
     if e.had_no_effect() { fail e }
     fail InDoubt { cause: e }
   }
 
+  finished = stamp.after(record)
+  receipt.save(folder, finished) catch e { fail InDoubt { cause: e.error() } }
+
   open_log.set_checkpoint_size(checkpoint_bytes)
-  open_log.checkpoint_if_due(put => write_checkpoint(draft, put))
+  open_log.checkpoint_if_due(put => {
+    write_checkpoint(draft, put)
+    put(bytes.encode(finished))
+  })
 
   close(open_log, lock)
 }
@@ -110,7 +162,7 @@ fn close(take log: wal.BlockingLog, take lock: io.Lock) {
   _ = take lock
 }
 
-// Whether any edit has been begun in `folder`. The log is two files, and if one of them has been
+// Whether any edit has been begun in `folder`. A journal is three files, and if some have been
 // lost, that's for `begin` to report. Fails if `folder` is a file, or a link that leads nowhere.
 pub fn exists(folder: Path) -> Bool {
   // This is asked first, since another run may make the folder just after the listing has failed.
@@ -120,13 +172,13 @@ pub fn exists(folder: Path) -> Bool {
     fail e
   }
 
-  names.has("{journal_name}.0") or names.has("{journal_name}.1")
+  names.has("{journal_name}.0") or names.has("{journal_name}.1") or names.has(receipt.file_name)
 }
 
 // Returns the layouts as the last committed edit left them.
 //
 // This opens the journal as an edit does, which syncs any record that a killed run left behind, or
-// warns that it can't. With `wal.read`, a power cut could silently take back a printed sheet.
+// warns that it can't. With just `wal.read`, a power cut could silently take back a printed sheet.
 pub fn read(folder: Path) -> Floor {
   if not exists(folder) { return Floor.new() }
   Edit { log, lock, draft, .. } = begin(folder)
