@@ -97,6 +97,28 @@ test "a copy doesn't go to a machine that only looks like the sister" with scena
   })
 }
 
+test "a slip of the shift key doesn't make a second machine" with scenarios {
+  scenarios.run(main, autostart: false, () => {
+    starts_journal("create M2 radio --banks 4")
+    succeeds("copy M2 radio Süd")
+    is_refused("copy Süd radio m2 --replace", "m2 looks like the machine M2, so use that spelling")
+    is_refused(
+      "create Su\u{308}d clock --banks 4",
+      "Su\u{308}d looks like the machine Süd, so use that spelling",
+    )
+    is_refused(
+      "create M3 Radio --banks 4",
+      "Radio looks like the product radio, so use that spelling",
+    )
+    expect run_command("list").stdout == """
+      Machine  Product  Banks  Feeders
+      M2       radio    4      0
+      Süd      radio    4      0
+
+      """
+  })
+}
+
 // Each way to bring in a name, which takes the place of NAME.
 const namings: List<Text> = [
   "create NAME radio --banks 4,4",
