@@ -4,7 +4,7 @@ import server/scenarios {
   CommandResult, check_all_or_nothing, check_concurrent, count_files_containing, main_host,
   power_loss, read_file_bytes, remove_file, run_command, set_disk_fault, write_file,
 }
-import ./model { Key, Machine, Model, Plan, Step }
+import ./model { Key, Machine, Model, Plan, Slip, Step }
 
 fn succeeds(arguments: Str) { expect run_command(arguments) == CommandResult {} }
 
@@ -117,6 +117,59 @@ test "a slip of the shift key doesn't make a second machine" with scenarios {
 
       """
   })
+}
+
+// The names in a row look alike, and no others do.
+const spellings: List<List<Text>> = [
+  ["Süd", "SÜD", "Su\u{308}d", "sU\u{308}D"],
+  ["Sud", "SUD"],
+  ["Mệ", "Me\u{323}\u{302}", "MÊ\u{323}"],
+  ["Straße", "STRASSE"],
+  ["οδος", "ΟΔΟΣ"],
+  ["L2", "l2"],
+  ["L²"],
+]
+
+test "a name comes in exactly when no layout has one that only looks like it" with scenarios {
+  run_as_written()
+  with_radio(() => {
+    (first, second, cleanup) = each(
+      ("create A clock --banks 4,4", "create B radio --banks 4,4", "delete B radio"),
+      ("create A clock --banks 4,4", "copy M1 radio B --replace", "delete B radio --force"),
+      ("create M2 A --banks 4,4", "create M3 B --banks 4,4", "delete M3 B"),
+    )
+
+    // Each name is deleted in its turn, which frees its look-alikes for the next.
+    for row in spellings {
+      for used in row {
+        succeeds(first.replace("A", used))
+        for typed in spellings.flat_map(names => copy names) {
+          outcome = run_command(second.replace("B", typed))
+          if typed != used and row.has(typed) {
+            expect outcome.exit_code == 1 and outcome.stderr.contains(" {used},")
+          } else {
+            expect outcome == CommandResult {}
+            succeeds(cleanup.replace("B", typed))
+          }
+        }
+
+        succeeds(first.cut_text(" --").0.replace("create", "delete").replace("A", used))
+      }
+    }
+  })
+}
+
+test "names are looked up exactly, and only compared with their own kind" with scenarios {
+  with_radio(() => {
+    is_refused("sheet m1 radio", "m1 has no layout for radio")
+    is_refused("copy M1 Radio M2", "M1 has no layout for Radio")
+    succeeds("assign M1 radio 2:1 r1")
+    succeeds("create RADIO m1 --banks 4")
+  })
+}
+
+test "two engineers can't bring in look-alike names at once" with scenarios {
+  with_radio(() => check_concurrent("copy M1 radio M2", "create m2 clock --banks 4", reads: reads))
 }
 
 // Each way to bring in a name, which takes the place of NAME.
@@ -733,6 +786,18 @@ test "a journal that an earlier build wrote opens as it was, and takes more chan
   })
 }
 
+test "both of the look-alike names in such a journal can still be used" with scenarios {
+  scenarios.run(main, autostart: false, () => {
+    write_sample(each("changes", "checkpoint"))
+    succeeds("copy M2 radio m1")
+    succeeds("copy m1 Radio M1 --replace")
+    succeeds("create m1 clock --banks 8,4,1")
+    succeeds("create M3 Radio --banks 4")
+    succeeds("create M3 radio --banks 4")
+    expect run_command("create M3 RADIO --banks 4").exit_code == 1
+  })
+}
+
 test "an earlier build's journal is protected from its next change on" with scenarios {
   run_as_written()
   scenarios.run(main, autostart: false, () => {
@@ -815,7 +880,8 @@ fn shows(expected: Model) {
   expect listed.exit_code == 0
   expect listed.stdout.lines()[1..].map(line => line.words().list().join(" ")) == expected.listed()
   for key, plan in expected.plans {
-    expect model.loaded_from(run_command("sheet {key.words()}").stdout, plan.shape) == plan.row
+    expect model.loaded_from(run_command("sheet {expected.words(key)}").stdout, plan.shape)
+      == plan.row
   }
 }
 
@@ -830,12 +896,13 @@ fn draw_event(edit rng: random.Rng) -> Event {
   key = model.keys[rng.below(4)]
   cell = rng.below(6)
   flag = rng.below(2) == 0
+  slip = if rng.below(4) == 0 { Slip.all[rng.below(3)] } else { Slip.in_neither }
   match rng.below(24) {
     0..=6 => :command(:assign(key, cell, flag))
     7..=11 => :command(:move(key, cell, rng.below(6)))
     12..=13 => :command(:remove(key, cell))
-    14..=15 => :command(:create(key, if cell == 0 { :uneven } else { :even }))
-    16..=19 => :command(:copy_to(key, Machine.all[rng.below(2)], flag))
+    14..=15 => :command(:create(key, if cell == 0 { :uneven } else { :even }, slip))
+    16..=19 => :command(:copy_to(key, Machine.all[rng.below(2)], flag, slip is :in_machine))
     20..=21 => :command(:delete(key, flag))
     22 => :checkpoint
     else => :power_cut

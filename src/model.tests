@@ -12,21 +12,27 @@ pub table Shape | banks: Str | first_bank: Int {
   uneven        | "1,5"      | 1
 }
 
+// Which name is typed in the other case than the one that it last came in with.
+pub type Slip = in_neither | in_machine | in_product
+
 pub type Step =
-  | create(Key, Shape)
+  | create(Key, Shape, Slip)
   | assign(Key, Cell, is_double: Bool)
   | move(Key, from: Cell, to: Cell)
   | remove(Key, Cell)
-  | copy_to(Key, sister: Machine, replace: Bool)
+  | copy_to(Key, sister: Machine, replace: Bool, slips: Bool)
   | delete(Key, force: Bool)
 
 // Each cell has the reel whose feeder is in it, or is "". No two reels have the same name.
 pub type Row = List<Text>
 
 pub data Plan { shape: Shape, row: Row }
-pub data Model { plans: Map<Key, Plan> = Map() }
 
-// In the order that `list` shows them.
+pub data Model {
+  plans: Map<Key, Plan> = Map(),
+  in_capitals: Set<Text> = Set(),  // the machines and products that last came in that way
+}
+
 pub const keys: List<Key> = [
   Key { machine: :m1, product: :clock },
   Key { machine: :m1, product: :radio },
@@ -34,7 +40,14 @@ pub const keys: List<Key> = [
   Key { machine: :m2, product: :radio },
 ]
 
-pub fn Key.words(self) -> Text { "{@machine.name} {@product.name}" }
+fn Model.spelled(self, name: Str, slips: Bool) -> Text {
+  if @in_capitals.has(name) != slips { name.upper_ascii() } else { name }
+}
+
+pub fn Model.words(self, key: Key, slip: Slip = :in_neither) -> Text {
+  machine = @spelled(key.machine.name, slip is :in_machine)
+  "{machine} {@spelled(key.product.name, slip is :in_product)}"
+}
 
 fn Shape.slot_name(self, cell: Int) -> Text {
   if cell < @first_bank { "1:{cell + 1}" } else { "2:{cell - @first_bank + 1}" }
@@ -43,14 +56,14 @@ fn Shape.slot_name(self, cell: Int) -> Text {
 // The command line for a step. An assignment loads `reel`.
 pub fn Model.arguments(self, step: Step, reel: Str) -> Text {
   match step {
-    :create(key, shape) => "create {key.words()} --banks {shape.banks}"
+    :create(key, shape, slip) => "create {@words(key, slip)} --banks {shape.banks}"
     :assign(key, cell, is_double) =>
-      "assign {key.words()} {@slot_name(key, cell)} {reel} {flag("--double", is_double)}"
-    :move(key, from, to) => "move {key.words()} {@slot_name(key, from)} {@slot_name(key, to)}"
-    :remove(key, cell) => "remove {key.words()} {@slot_name(key, cell)}"
-    :copy_to(key, sister, replace) =>
-      "copy {key.words()} {sister.name} {flag("--replace", replace)}"
-    :delete(key, force) => "delete {key.words()} {flag("--force", force)}"
+      "assign {@words(key)} {@slot_name(key, cell)} {reel} {flag("--double", is_double)}"
+    :move(key, from, to) => "move {@words(key)} {@slot_name(key, from)} {@slot_name(key, to)}"
+    :remove(key, cell) => "remove {@words(key)} {@slot_name(key, cell)}"
+    :copy_to(key, sister, replace, slips) =>
+      "copy {@words(key)} {@spelled(sister.name, slips)} {flag("--replace", replace)}"
+    :delete(key, force) => "delete {@words(key)} {flag("--force", force)}"
   }
 }
 
@@ -65,7 +78,11 @@ fn flag(name: Str, is_set: Bool) -> Text {
 // Returns none if the step has to be refused.
 pub fn Model.after(self, step: Step, reel: Str) -> Model? {
   match step {
-    :create(key, shape) => @with_new(key, Plan { shape, row: List.filled(6, "") }, replace: false)
+    :create(key, shape, slip) => {
+      respelled = try @respelled(key.machine.name, slip is :in_machine)
+      named = try respelled.respelled(key.product.name, slip is :in_product)
+      named.with_new(key, Plan { shape, row: List.filled(6, "") }, replace: false)
+    }
     :assign(key, cell, is_double) => @with_plan(
       key,
       try (try @plans.get(key)).with_reel(reel, cell, if is_double { 2 } else { 1 }),
@@ -77,17 +94,27 @@ pub fn Model.after(self, step: Step, reel: Str) -> Model? {
       @with_plan(key, try rest.with_reel(moved, to, plan.row.count(other => other == moved)))
     }
     :remove(key, cell) => @with_plan(key, try (try @plans.get(key)).without_reel_in(cell))
-    :copy_to(key, sister, replace) => {
+    :copy_to(key, sister, replace, slips) => {
       if sister == key.machine { return none }
-      @with_new(Key { ..key, machine: sister }, try @plans.get(key), replace)
+      named = try @respelled(sister.name, slips)
+      named.with_new(Key { ..key, machine: sister }, try @plans.get(key), replace)
     }
     :delete(key, force) => {
       if (try @plans.get(key)).feeder_count() > 0 and not force { return none }
       var plans = copy @plans
       plans.retain((other, _) => other != key)
-      Model { plans }
+      Model { ..self, plans }
     }
   }
+}
+
+// A name can only come in with another spelling while no layout has it.
+fn Model.respelled(self, name: Str, slips: Bool) -> Model? {
+  if not slips { return self }
+  if @plans.any((key, _) => key.machine.name == name or key.product.name == name) { return none }
+  var in_capitals = copy @in_capitals
+  if not in_capitals.add(name) { in_capitals.retain(other => other != name) }
+  Model { ..self, in_capitals }
 }
 
 fn Model.with_new(self, key: Key, plan: Plan, replace: Bool) -> Model? {
@@ -102,7 +129,7 @@ fn Model.with_new(self, key: Key, plan: Plan, replace: Bool) -> Model? {
 fn Model.with_plan(self, key: Key, plan: Plan) -> Model {
   var plans = copy @plans
   plans[key] = plan
-  Model { plans }
+  Model { ..self, plans }
 }
 
 fn Plan.with_reel(self, reel: Str, first: Cell, width: Int) -> Plan? {
@@ -125,10 +152,7 @@ fn Plan.feeder_count(self) -> Int { Set.of(@row.filter(reel => reel != "")).size
 
 // The rows that `list` should show, with one space between columns.
 pub fn Model.listed(self) -> List<Text> {
-  keys.filter_map(key => {
-    plan = try @plans.get(key)
-    some("{key.words()} {plan.shape.banks} {plan.feeder_count()}")
-  })
+  @plans.map((key, plan) => "{@words(key)} {plan.shape.banks} {plan.feeder_count()}").sorted()
 }
 
 // Reads a sheet back, as the operator would load it.

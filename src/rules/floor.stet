@@ -2,7 +2,7 @@
 pub module
 
 import ./layout { Layout, SlotRefusal }
-import ./names { Name }
+import ./names { Name, look_alike }
 import ./slots { Banks, Feeder, Slot, covers }
 
 pub data LayoutId { machine: Name, product: Name }
@@ -103,6 +103,14 @@ pub spec fn is_allowed(change: Change, floor: Floor) -> Bool {
 // Whether every layout that a machine has is for these banks.
 pub spec fn Floor.may_have_banks(self, machine: Name, banks: Banks) -> Bool {
   every id, layout in @layouts { id.machine != machine or layout.banks == banks }
+}
+
+// Whether each of these two names is either in use, or looks like none that is.
+pub spec fn Floor.may_be_named(self, id: LayoutId) -> Bool {
+  ((any used, _ in @layouts { used.machine == id.machine })
+      or every used, _ in @layouts { not look_alike(used.machine, id.machine) })
+    and ((any used, _ in @layouts { used.product == id.product })
+      or every used, _ in @layouts { not look_alike(used.product, id.product) })
 }
 
 // Whether a change has been made, and nothing else has.

@@ -22,6 +22,9 @@ fn is_all_visible(text: Str) -> Bool {
   not text.chars.any(char => unicode.is_default_ignorable(char))
 }
 
+// Whether two names differ only in case, or in how an accented letter is stored.
+pub fn look_alike(a: Str, b: Str) -> Bool { a != b and unicode.name_key(a) == unicode.name_key(b) }
+
 test "a name is one line of text, with no space at either end" {
   expect is_name(each("M1", "10k 0402", "Bestückung/2"))
   expect not is_name(each("", " ", " M1", "M1\u{a0}", "a\nb", "a\tb", "\u{1b}[2J"))

@@ -98,6 +98,9 @@ pub fn Edit.apply(edit self, take change: Change) {
     identical(@draft, old @draft)
   }
 
+  // Whatever the change, no name comes in that looks like one in use.
+  claim every id, _ in @draft.layouts { (old @draft).may_be_named(id) }
+
   @draft.apply(change)
   @changes.push(change)
 }
