@@ -8,9 +8,6 @@
   reels by part number and load a busy part twice. So it's allowed.
 - **Should `list` and `sheet` fail if the folder is missing?** Today it has no layouts, which is
   right on the first day, but misleads after a mistyped `--data` or on a share that isn't mounted.
-- **Should names that look alike be one name?** Today M1 and m1 are two machines, and so are two
-  spellings of Süd, with ü as one character or as two. A copy to the wrong one makes a new machine
-  without a word, and the real one keeps its old sheet.
 - **Do engineers and operators share one account?** Only the user who started a journal can use it,
   even to print a sheet, and a read-only backup has to be copied before it can be read.
 - **Should a sheet be refused when a full disk leaves it in doubt?** Today it prints with a warning
@@ -28,6 +25,7 @@
 8. A journal that an earlier build wrote opens with the same layouts, even if a rule has changed.
 9. A journal with one file cut short or overwritten either shows every finished change or is refused.
 10. A crash or a power cut alone never makes a journal be refused as damaged.
+11. No command brings in a machine or product name that looks like one in use.
 
 ## Other rules that a user would notice
 - Either slot of a double-width feeder names it for `move` and `remove`. The slot that it moves to
@@ -35,9 +33,17 @@
 - Assigning to a slot that's taken is refused. To change a reel, remove it and assign the new one.
 - A copy keeps the product's name. A machine that has no layouts yet takes the original's banks, and
   a machine's banks are forgotten when its last layout is deleted.
-- Names are compared exactly, so M1 and m1 are two machines. A name can't be blank, begin or end
-  with a space, or hold a control character. A new one can't hold an invisible character either,
-  such as a zero-width space or joiner, but a layout that has one in its name can still be used.
+- A name can't be blank, begin or end with a space, or hold a control character. A new one can't
+  hold an invisible character either, such as a zero-width space or joiner, but a layout that has
+  one in its name can still be used.
+- Two names look alike if they differ only in case, or in whether an accented letter is stored as
+  one character or several. Case goes by Unicode's default rules, so Straße looks like STRASSE, but
+  the Turkish ı doesn't look like I. Sud and Süd don't look alike.
+- `create` and `copy` refuse a machine that no layout has if it looks like one that some layout has.
+  `create` does the same for a product, against those on every machine. The exit code is 1, and the
+  message gives the spelling in use. A spelling is free once its last layout is deleted.
+- Names are looked up exactly, and reel names aren't compared. An old journal that has both M1 and
+  m1 keeps both, and both can be used, also as a copy's destination.
 - A change that succeeds prints nothing, except that the first one in a folder says that it has
   started a journal. Only `create` starts one, and a folder without one has no layouts.
 - A missing folder has no layouts. A file in its place, or a link that leads nowhere, stops every

@@ -27,6 +27,8 @@ The last of those prints:
     2     1-2    empty
     2     3-4    double  USB-C
 
+A new machine or product is refused if it looks like one in use, as m2 looks like M2.
+
 The layouts are kept in ./data, or in the folder that `--data FOLDER` names. To back them up, copy
 the whole folder while no command is running.
 
@@ -55,7 +57,7 @@ These losses can't be noticed:
   backup is restored. The same goes for a whole folder that's replaced by another journal's.
 
 ## What's proved
-Of the layouts in memory:
+Of the layouts in memory, leaving look-alike names aside:
 - No slot of a layout holds parts of two feeders, and every feeder lies wholly in one bank.
 - A reel is assigned exactly when its layout exists and its feeder has room. A feeder is removed
   exactly when the slot has one, and moved exactly when it also has room where it's going.
@@ -66,6 +68,10 @@ Of the layouts in memory:
   layout with other banks, and it overwrites nothing or was asked to. It equals its original.
 - A layout is deleted exactly when it exists, and is empty or the deletion is forced.
 - No change alters another layout, and one that's refused leaves every layout as it was.
+
+Of names:
+- No change brings in a machine or product name that looks like one in use. A change that the rules
+  above accept is refused for that and nothing else. Which names look alike is only tested.
 
 Of saving:
 - A run appends at most one record to the journal, which holds just the change that its parsed

@@ -29,6 +29,8 @@ pub type LayoutRefusal =
   | other_banks(machine: Name, has: Banks, wanted: Banks)
   | copy_onto_itself(LayoutId)
   | has_feeders(LayoutId)
+  | machine_looks_like(typed: Name, in_use: Name)
+  | product_looks_like(typed: Name, in_use: Name)
 
 // The one layout that a change may alter.
 pub spec fn Change.target(self) -> LayoutId {
@@ -76,6 +78,23 @@ pub fn Floor.apply(edit self, change: Change) fails LayoutRefusal | SlotRefusal 
     :remove(id, slot) => @layout_to_edit(id).remove(slot)
     :copy_to(id, original, may_replace) => @copy_layout(original, id, may_replace)
     :delete(id, may_have_feeders) => @delete(id, may_have_feeders)
+  }
+}
+
+// Refuses a change that would bring in a name which looks like one in use. This is kept out of
+// `apply`, which also replays old journals, and those may have both M1 and m1.
+pub fn Floor.check_spelling(self, change: Change) fails LayoutRefusal {
+  claim if is_allowed(change, self) { succeeds == @may_be_named(change.target()) }
+
+  (:create(id, _) | :copy_to(id, _, _)) = change else return
+  if @other_spelling(id.machine, used => used.machine) is some(in_use) {
+    fail LayoutRefusal.machine_looks_like(id.machine, in_use)
+  }
+
+  // A product that a copy keeps is only looked up.
+  if change is :copy_to(_, original, _) and original.product == id.product { return }
+  if @other_spelling(id.product, used => used.product) is some(in_use) {
+    fail LayoutRefusal.product_looks_like(id.product, in_use)
   }
 }
 
@@ -165,6 +184,13 @@ spec fn keeps_feeders(was: Floor, now: Floor, id: LayoutId, slot: Slot?) -> Bool
     after.feeders.get(start) == feeder
       or (slot is some(named) and covers(start, feeder.width, named))
   }
+}
+
+// Returns a name in use that looks like `typed`, unless that's in use itself.
+fn Floor.other_spelling(self, typed: Name, name_of: fn(LayoutId) -> Name) -> Name? {
+  in_use = @layouts.keys().map(id => name_of(id))
+  if in_use.has(typed) { return none }
+  in_use.first_where(name => look_alike(name, typed))
 }
 
 fn Floor.layout_to_edit(self, id: LayoutId) -> edit Layout fails LayoutRefusal {

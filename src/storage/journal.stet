@@ -91,7 +91,8 @@ fn check_log(folder: Path, finished: Stamp) -> Stamp {
 // Adds a change to the edit, unless the rules refuse it.
 pub fn Edit.apply(edit self, take change: Change) {
   claim @changes == if succeeds { old @changes + [old change] } else { old @changes }
-  claim succeeds == is_allowed(old change, old @draft)
+  claim succeeds
+    == (is_allowed(old change, old @draft) and (old @draft).may_be_named((old change).target()))
   claim if succeeds {
     is_made(old change, old @draft, @draft)
   } else {
@@ -101,6 +102,7 @@ pub fn Edit.apply(edit self, take change: Change) {
   // Whatever the change, no name comes in that looks like one in use.
   claim every id, _ in @draft.layouts { (old @draft).may_be_named(id) }
 
+  @draft.check_spelling(change)
   @draft.apply(change)
   @changes.push(change)
 }
