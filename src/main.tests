@@ -211,6 +211,19 @@ test "each folder has its own layouts" with scenarios {
   })
 }
 
+fn finds_no_journal(arguments: Str, folder: Str) {
+  message = "feeders: there's no journal in {folder}. Check the folder, or start one with create\n"
+  expect run_command(arguments) == CommandResult { exit_code: 3, stderr: message }
+}
+
+test "the wrong folder isn't taken for an empty factory" with scenarios {
+  with_radio(() => {
+    finds_no_journal("list --data nowhere", "nowhere")
+    write_file("share/notice.txt", "This folder has no journal.\n")
+    finds_no_journal("sheet M1 radio --data share", "share")
+  })
+}
+
 test "a journal's file that's named in place of its folder isn't taken for an empty floor"
     with scenarios {
   with_radio(() => {
