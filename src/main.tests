@@ -315,6 +315,26 @@ test "no command answers from a folder that it can't look in" with scenarios {
   })
 }
 
+test "where there's no journal, only create makes anything or answers" with scenarios {
+  scenarios.run(main, autostart: false, () => {
+    (option, folder) = each(("", "data"), ("--data share", "share"), ("--data a/b", "a/b"))
+    match each("missing", "empty", "other files") {
+      "empty" => main_host().edit_disk(disk => { disk.folders[folder] = true })
+      "other files" => write_file("{folder}/layouts.txt", "")
+      else => {}
+    }
+
+    found = main_host().edit_disk(disk => (copy disk.files, copy disk.folders))
+    for arguments in reads
+        + Write.all.filter(write => write != :create).map(write => "{write.arguments}") {
+      finds_no_journal("{option} {arguments}", folder)
+      expect main_host().edit_disk(disk => (copy disk.files, copy disk.folders)) == found
+    }
+
+    starts_journal("{option} {Write.create.arguments}", folder)
+  })
+}
+
 // Tries a kill, a power cut and a failing disk at each of a change's file operations.
 fn is_all_or_nothing(write: Write) {
   with_radio(() => check_all_or_nothing(write.arguments, reads: reads))
