@@ -6,8 +6,6 @@
   the same banks. A machine that is refitted needs a new name, or its old layouts deleted.
 - **May one reel be in two feeders of a layout?** The spec doesn't forbid it, and a line may name
   reels by part number and load a busy part twice. So it's allowed.
-- **Should `list` and `sheet` fail if the folder is missing?** Today it has no layouts, which is
-  right on the first day, but misleads after a mistyped `--data` or on a share that isn't mounted.
 - **Do engineers and operators share one account?** Only the user who started a journal can use it,
   even to print a sheet, and a read-only backup has to be copied before it can be read.
 - **Should a sheet be refused when a full disk leaves it in doubt?** Today it prints with a warning
@@ -45,9 +43,10 @@
 - Names are looked up exactly, and reel names aren't compared. An old journal that has both M1 and
   m1 keeps both, and both can be used, also as a copy's destination.
 - A change that succeeds prints nothing, except that the first one in a folder says that it has
-  started a journal. Only `create` starts one, and a folder without one has no layouts.
-- A missing folder has no layouts. A file in its place, or a link that leads nowhere, stops every
-  command with exit code 3.
+  started a journal. Only `create` starts one, and one that fails to save its layout doesn't count.
+- Where there's no journal, every other command exits with 3, names the folder and makes nothing.
+  A journal whose layouts have all been deleted is still a journal.
+- A file in the folder's place, or a link that leads nowhere, stops every command with exit code 3.
 - After exit code 3 a change wasn't made, unless the message says that it may or may not be saved.
 - On a full disk, `sheet` and `list` still print. If the journal has no room to recover, every
   command warns on standard error that an earlier failed change may show now and be gone after a

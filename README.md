@@ -29,8 +29,9 @@ The last of those prints:
 
 A new machine or product is refused if it looks like one in use, as m2 looks like M2.
 
-The layouts are kept in ./data, or in the folder that `--data FOLDER` names. To back them up, copy
-the whole folder while no command is running.
+The layouts are kept in ./data, or in the folder that `--data FOLDER` names. Only `create` starts a
+journal there, and until then the other commands exit with 3. To back the layouts up, copy the whole
+folder while no command is running.
 
 The exit code is 0 if the command was done, 1 if the rules refused it, 2 for a malformed command
 line, and 3 if the files or the output failed.
@@ -99,6 +100,7 @@ reported as damaged. Names and numbers are checked as they're read, from the com
 - That a journal with one file cut short, overwritten or removed shows every finished change, or is
   refused and left as it is. Damage is tried at each byte, and with older and foreign files.
 - That a crash or a power cut alone never gets a journal refused, in the simulations above.
+- That no command but `create` answers, or makes anything, where there's no journal.
 - That commands which run at the same time act as if they took turns.
 - That journals which an earlier build wrote open as they were. old_journals/ has the samples.
 - Reading the command line, accepting a valid command, and what the sheet and the list show. Every

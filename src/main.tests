@@ -205,14 +205,15 @@ test "names in any script are taken as they're written" with scenarios {
 
 test "each folder has its own layouts" with scenarios {
   with_radio(() => {
-    is_refused("--data other assign M1 radio 1:4 X", "M1 has no layout for radio")
+    finds_no_journal("--data other assign M1 radio 1:4 X", "other")
     starts_journal("--data other create M1 radio --banks 9", "other")
     expect run_command("sheet M1 radio").stdout == radio_sheet
   })
 }
 
 fn finds_no_journal(arguments: Str, folder: Str) {
-  message = "feeders: there's no journal in {folder}. Check the folder, or start one with create\n"
+  advice = "Check the folder, or use create, which starts a journal"
+  message = "feeders: there's no journal in {folder}. {advice}\n"
   expect run_command(arguments) == CommandResult { exit_code: 3, stderr: message }
 }
 
@@ -318,11 +319,11 @@ test "no command answers from a folder that it can't look in" with scenarios {
 test "where there's no journal, only create makes anything or answers" with scenarios {
   scenarios.run(main, autostart: false, () => {
     (option, folder) = each(("", "data"), ("--data share", "share"), ("--data a/b", "a/b"))
-    match each("missing", "empty", "other files") {
-      "empty" => main_host().edit_disk(disk => { disk.folders[folder] = true })
-      "other files" => write_file("{folder}/layouts.txt", "")
-      else => {}
-    }
+    state = each("missing", "empty", "other files")
+    main_host().edit_disk(disk => disk.folders.clear())  // The machine starts with a data folder.
+    if state != "missing" { write_file("{folder}/layouts.txt", "") }
+    if state == "empty" { remove_file("{folder}/layouts.txt") }
+    expect main_host().edit_disk(disk => disk.is_folder(folder)) == (state != "missing")
 
     found = main_host().edit_disk(disk => (copy disk.files, copy disk.folders))
     for arguments in reads
@@ -479,6 +480,13 @@ test "two engineers can start a new folder at once" with scenarios {
     autostart: false,
     () => check_concurrent("create M1 radio --banks 4", "create M2 radio --banks 8", reads: reads),
   )
+}
+
+test "a list during a folder's first change finds no journal, or the layout" with scenarios {
+  scenarios.run(main, autostart: false, () => {
+    (first, second) = each(("list", Write.create.arguments), (Write.create.arguments, "list"))
+    check_concurrent(first, second, reads: reads)
+  })
 }
 
 test "a sheet that was printed still holds after a power cut" with scenarios {
@@ -867,6 +875,17 @@ test "a layout with invisible characters in its names can still be used" with sc
     succeeds("move {layout} 1:2 1:1")
     succeeds("copy {layout} M1")
     succeeds("delete {layout} --force")
+  })
+}
+
+// That build created a layout and deleted it, and then made a checkpoint, which has no records.
+const emptied = embed "../old_journals/649f48f/"
+
+test "an earlier build's journal of no layouts is still a journal" with scenarios {
+  scenarios.run(main, autostart: false, () => {
+    for (file, contents) in emptied { write_file("data/{file}", contents) }
+    expect run_command("list") == CommandResult { stdout: "There are no layouts.\n" }
+    succeeds("create M1 radio --banks 4")
   })
 }
 

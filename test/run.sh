@@ -32,9 +32,12 @@ expect_exit 0 "$PROGRAM" sheet M1 radio
 expect_text out '1     2-3    double  J4'
 
 # A mistyped folder isn't created.
-expect_exit 1 "$PROGRAM" --data dta assign M1 radio 1:1 R1
-expect_exit 0 "$PROGRAM" --data dta list
+expect_exit 3 "$PROGRAM" --data dta assign M1 radio 1:1 R1
+expect_exit 3 "$PROGRAM" --data dta list
+expect_text err 'no journal in dta'
 test ! -e dta
+mkdir unused
+(cd unused && expect_exit 3 "$PROGRAM" list && expect_text err 'no journal in data' && test ! -e data)
 
 # A link to the folder is followed, and one that leads nowhere isn't taken for an empty folder.
 ln -s data linked
@@ -43,6 +46,7 @@ ln -s unmounted broken
 expect_exit 3 "$PROGRAM" --data broken list
 expect_exit 3 "$PROGRAM" --data broken sheet M1 radio
 expect_exit 3 "$PROGRAM" --data broken remove M1 radio 1:2
+expect_exit 3 "$PROGRAM" --data broken create M1 radio --banks 4
 mkdir elsewhere
 ln -s unmounted elsewhere/data
 (cd elsewhere && expect_exit 3 "$PROGRAM" list)

@@ -1,4 +1,4 @@
-// How a refusal or a damaged journal is put to the engineer.
+// How a refusal, or a journal that is missing or damaged, is put to the engineer.
 import rules/floor { LayoutRefusal }
 import rules/layout { SlotRefusal }
 import storage/receipt
@@ -32,6 +32,10 @@ pub fn for_layout(refusal: LayoutRefusal) -> Text {
     :product_looks_like(typed, in_use) =>
       "{typed} looks like the product {in_use}, so use that spelling"
   }
+}
+
+pub fn for_no_journal(folder: Path) -> Text {
+  "there's no journal in {folder}. Check the folder, or use create, which starts a journal"
 }
 
 const after_damage = "Restore a backup, or see Damage in README.md"

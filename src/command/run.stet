@@ -5,7 +5,7 @@ import cli
 import error
 import io
 import system
-import rules/floor { Change, Floor, LayoutId, LayoutRefusal }
+import rules/floor { Change, LayoutId, LayoutRefusal }
 import rules/layout { SlotRefusal }
 import rules/slots { Feeder }
 import server/wal
@@ -46,6 +46,7 @@ pub fn from_command_line() -> u8 {
         exit_io_failed,
         "the change may or may not be saved, so check the sheet: {doubt.cause.operator_message()}",
       )
+      journal.NoJournal(_) => report(exit_io_failed, messages.for_no_journal(folder))
       receipt.Unreadable(_) => report(exit_io_failed, messages.for_unreadable_receipt(folder))
       error.Error(e) if e.cause is :damaged => report(exit_io_failed, messages.for_damage(folder))
       error.Error(e) => report(exit_io_failed, e.operator_message())
@@ -116,13 +117,7 @@ fn save(folder: Path, change: Change) {
   claim before wal.BlockingLog.append(_, saved) { journal.is_record_of(saved, [change]) }
   claim wal.BlockingLog.append.calls.size <= 1
 
-  // Refuse early if there's no journal, so that a mistyped --data doesn't leave one behind.
-  if not journal.exists(folder) {
-    var nothing_saved = Floor.new()
-    nothing_saved.apply(change)
-  }
-
-  var open = journal.begin(folder)
+  var open = journal.begin(folder, may_start: change is :create(_, _))
   open.apply(change) catch refusal {
     open.cancel()
     fail refusal

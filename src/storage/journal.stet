@@ -40,13 +40,20 @@ pub unique type Edit {
 // The disk failed in such a way that the next run may find the edit, whole, or may not.
 pub data InDoubt { cause: error.Error }
 
-// Opens an edit of the layouts in `folder`, which is made if it's missing.
-pub fn begin(folder: Path) -> Edit {
-  io.make_folders(folder)
+// The folder is missing, or is there without a journal.
+pub data NoJournal {}
+
+// Opens an edit of the layouts in `folder`. If `may_start`, a missing folder or journal is made.
+pub fn begin(folder: Path, may_start: Bool) -> Edit {
+  if may_start { io.make_folders(folder) } else if not exists(folder) { fail NoJournal {} }
   lock = io.lock("{folder}/")
   if not exists(folder) { receipt.save(folder, receipt.blank) }
   finished = receipt.load(folder)
   stamp = check_log(folder, finished else receipt.blank)
+
+  // A first change that failed has started nothing. An older journal with no records may be one
+  // whose layouts were all deleted, but it has no receipt.
+  if finished == receipt.blank and stamp == receipt.blank and not may_start { fail NoJournal {} }
 
   var draft = Floor.new()
   log = wal.open_blocking(
@@ -169,7 +176,7 @@ fn close(take log: wal.BlockingLog, take lock: io.Lock) {
 
 // Whether any edit has been begun in `folder`. A journal is three files, and if some have been
 // lost, that's for `begin` to report. Fails if `folder` is a file, or a link that leads nowhere.
-pub fn exists(folder: Path) -> Bool {
+fn exists(folder: Path) -> Bool {
   // This is asked first, since another run may make the folder just after the listing has failed.
   has_entry = io.exists(folder)
   names = io.list_names(folder) catch e {
@@ -185,8 +192,7 @@ pub fn exists(folder: Path) -> Bool {
 // This opens the journal as an edit does, which syncs any record that a killed run left behind, or
 // warns that it can't. With just `wal.read`, a power cut could silently take back a printed sheet.
 pub fn read(folder: Path) -> Floor {
-  if not exists(folder) { return Floor.new() }
-  Edit { log, lock, draft, .. } = begin(folder)
+  Edit { log, lock, draft, .. } = begin(folder, may_start: false)
   close(log, lock)
   draft
 }

@@ -11,7 +11,7 @@ fn assign(number: Positive) -> Change {
 
 // Opens an edit, and tries each change in it.
 fn edit_with(changes: [Change]) -> Edit {
-  var open = begin("data")
+  var open = begin("data", may_start: true)
   for change in changes {
     open.apply(change) catch _ {}
   }
@@ -31,10 +31,12 @@ test "a canceled edit leaves no trace" {
   expect read("data").layout(radio).feeders.is_empty()
 }
 
-test "a missing or empty folder has no layouts" {
-  expect read("data").layouts.is_empty()
+test "a missing or empty folder has no journal, and nor has one where nothing was committed" {
+  expect read("data") fails NoJournal {}
   io.make_folders("data")
-  expect read("data").layouts.is_empty()
+  expect read("data") fails NoJournal {}
+  edit_with([:create(radio, [4])]).cancel()
+  expect read("data") fails NoJournal {}
 }
 
 test "a record that breaks the rules isn't replayed" {
