@@ -29,12 +29,12 @@ make_changes() {
   feeders remove M2 radio 2:4
   feeders assign M2 radio 1:2 r1            # to a slot that was freed
 
-  feeders create M1 Radio --banks 8,4,1     # a name that differs only in case
-  feeders copy M1 Radio M2                  # an empty layout, to a machine that has another
-  feeders copy M1 Radio m1 --replace        # with nothing to replace
-  feeders assign m1 Radio 2:1 gone
-  feeders assign M1 Radio 2:2 U1 --double
-  feeders copy M1 Radio m1 --replace        # over a layout with feeders
+  feeders create M1 video --banks 8,4,1     # a second product
+  feeders copy M1 video M2                  # an empty layout, to a machine that has another
+  feeders copy M1 video M3 --replace        # with nothing to replace
+  feeders assign M3 video 2:1 gone
+  feeders assign M1 video 2:2 U1 --double
+  feeders copy M1 video M3 --replace        # over a layout with feeders
 
   feeders create 7 x --banks 3
   feeders copy 7 x 8
@@ -53,9 +53,9 @@ print_layouts() {
   feeders list
   feeders sheet M1 radio
   feeders sheet M2 radio
-  feeders sheet M1 Radio
-  feeders sheet M2 Radio
-  feeders sheet m1 Radio
+  feeders sheet M1 video
+  feeders sheet M2 video
+  feeders sheet M3 video
   feeders sheet 7 x
   feeders sheet 'Linie Süd 2' '基板 A'
 }

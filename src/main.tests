@@ -796,14 +796,15 @@ fn write_sample(journal: Str) {
   for file in ["layouts.0", "layouts.1"] { write_file("data/{file}", sample("{journal}/{file}")) }
 }
 
-fn sample_layouts() -> Text {
+// The first build's samples have look-alike names, which later builds can't write.
+fn sample_layouts(machine: Str = "m1", product: Str = "Radio") -> Text {
   var printed = run_command("list").stdout
   for layout in [
     "M1 radio",
     "M2 radio",
-    "M1 Radio",
-    "M2 Radio",
-    "m1 Radio",
+    "M1 {product}",
+    "M2 {product}",
+    "{machine} {product}",
     "7 x",
     "'Linie Süd 2' '基板 A'",
   ] {
@@ -886,6 +887,25 @@ test "an earlier build's journal of no layouts is still a journal" with scenario
     for (file, contents) in emptied { write_file("data/{file}", contents) }
     expect run_command("list") == CommandResult { stdout: "There are no layouts.\n" }
     succeeds("create M1 radio --banks 4")
+  })
+}
+
+// If the stamps of these records were worked out differently, their receipts would refuse them.
+const with_receipts = embed "../old_journals/42ee1f5/"
+
+test "a journal that an earlier build wrote with a receipt opens as it was" with scenarios {
+  scenarios.run(main, autostart: false, () => {
+    journal = each("changes/", "checkpoint/")
+    var printed = ""
+    for (path, contents) in with_receipts {
+      if path.strip_prefix(journal) is some(file) { write_file("data/{file}", contents) }
+      if path == "printed.txt" { printed = contents.utf8_lossy() }
+    }
+
+    expect files_in("data").has("data/last_change")
+    expect sample_layouts("M3", "video") == printed
+    force_checkpoint()
+    expect sample_layouts("M3", "video") == printed
   })
 }
 

@@ -1,0 +1,1 @@
+ù¬=»ÿÌ±R

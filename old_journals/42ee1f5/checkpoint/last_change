@@ -1,0 +1,1 @@
+ω¬υακ£γÒ
