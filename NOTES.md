@@ -1,15 +1,7 @@
 # Notes
 
 ## Open questions
-- **Do a machine's banks ever change?** The spec puts banks on the machine and doesn't say who
-  describes them. Here a machine's first layout fixes its banks, and a sister machine is one with
-  the same banks. A machine that is refitted needs a new name, or its old layouts deleted.
-- **May one reel be in two feeders of a layout?** The spec doesn't forbid it, and a line may name
-  reels by part number and load a busy part twice. So it's allowed.
-- **Do engineers and operators share one account?** Only the user who started a journal can use it,
-  even to print a sheet, and a read-only backup has to be copied before it can be read.
-- **Should a sheet be refused when a full disk leaves it in doubt?** Today it prints with a warning
-  and exit code 0, so that the line can run. The warning isn't on the sheet itself.
+None.
 
 ## Rules that must always hold
 1. No slot holds parts of two feeders.
@@ -26,6 +18,9 @@
 11. No command brings in a machine or product name that looks like one in use.
 
 ## Other rules that a user would notice
+- A machine's first layout fixes its banks, and a sister machine is one with the same banks. A
+  machine that is refitted needs a new name, or its old layouts deleted.
+- One reel name may be in two feeders of a layout.
 - Either slot of a double-width feeder names it for `move` and `remove`. The slot that it moves to
   becomes its first, and may overlap the slots that it's leaving.
 - Assigning to a slot that's taken is refused. To change a reel, remove it and assign the new one.
@@ -48,12 +43,13 @@
   A journal whose layouts have all been deleted is still a journal.
 - A file in the folder's place, or a link that leads nowhere, stops every command with exit code 3.
 - After exit code 3 a change wasn't made, unless the message says that it may or may not be saved.
-- On a full disk, `sheet` and `list` still print. If the journal has no room to recover, every
-  command warns on standard error that an earlier failed change may show now and be gone after a
-  power cut.
+- On a full disk, `sheet` and `list` still print, with exit code 0. If the journal has no room to
+  recover, every command warns on standard error that an earlier failed change may show now and be
+  gone after a power cut. The warning isn't on the sheet itself.
 - Commands on one folder wait their turn, with no time limit.
-- The journal's files are private to the user who created them. `sheet` and `list` need to write
-  them too, because they finish the recovery from a crash before they print.
+- A journal belongs to one account: its files are private to the user who created them. `sheet` and
+  `list` need to write them too, because they finish the recovery from a crash before they print. So
+  a read-only backup has to be copied before it can be read.
 - A damaged last_change stops every command with exit code 3, even if the layouts are all there,
   since nothing then shows that they are.
 - A change that was journaled, but couldn't be noted in last_change, exits with 3 and says that it
