@@ -13,7 +13,8 @@ None.
 6. A change that was reported as done is never lost, even if others work at the same time.
 7. After a crash at any moment, every layout is exactly as some completed change left it.
 8. A journal that an earlier build wrote opens with the same layouts, even if a rule has changed.
-9. A journal with one file cut short or overwritten either shows every finished change or is refused.
+9. A journal with one file cut short or overwritten either shows every finished change or is
+   refused.
 10. A crash or a power cut alone never makes a journal be refused as damaged.
 11. No command brings in a machine or product name that looks like one in use.
 
@@ -53,5 +54,6 @@ None.
 - A damaged last_change stops every command with exit code 3, even if the layouts are all there,
   since nothing then shows that they are.
 - A change that was journaled, but couldn't be noted in last_change, exits with 3 and says that it
-  may or may not be saved. The next command notes it, or warns on standard error that it can't.
+  may or may not be saved. The next command notes it, or warns on standard error that it can't. An
+  older journal that has no such file yet gets one with its next change.
 - Once this build has changed a journal, going back to an earlier build isn't supported.

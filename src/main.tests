@@ -751,6 +751,18 @@ test "a change in doubt is protected once a sheet has shown it" with scenarios {
   })
 }
 
+test "if there's no room to protect it, the sheet prints with a warning" with scenarios {
+  with_radio(() => {
+    behind = file_bytes("data/last_change")
+    succeeds("assign M1 radio 2:1 U1")
+    write_file("data/last_change", behind)  // As if that run had been killed before its receipt.
+    set_free_bytes(0)
+    printed = run_command("sheet M1 radio")
+    expect printed.exit_code == 0 and printed.stdout.contains("U1")
+    expect printed.stderr.contains("a loss of the last change wouldn't be noticed")
+  })
+}
+
 // An engineer learns whether a change was saved from the sheet, from the list or by repeating it.
 test "whatever a command says of a change in doubt holds after a power cut, unless it warns"
     with scenarios {

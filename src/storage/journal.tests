@@ -39,6 +39,11 @@ test "a missing or empty folder has no journal, and nor has one where nothing wa
   expect read("data") fails NoJournal {}
 }
 
+test "a record of changes is never skipped as a stamp" (changes: List<Change>, stamp: Stamp) {
+  expect not receipt.is_stamp(bytes.encode(Record { changes }))
+  expect receipt.is_stamp(bytes.encode(stamp))
+}
+
 test "a record that breaks the rules isn't replayed" {
   var floor = Floor.new()
   expect not replay(edit floor, "not a record")
