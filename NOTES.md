@@ -17,6 +17,11 @@ None.
    refused.
 10. A crash or a power cut alone never makes a journal be refused as damaged.
 11. No command brings in a machine or product name that looks like one in use.
+12. A load leaves the layout either as it was or with exactly the file's feeders, even after a
+    crash.
+13. Loading a layout's own export leaves it exactly as it was.
+14. Following a changeover's steps in order turns the first layout into the second, and never puts a
+    feeder in a taken slot.
 
 ## Other rules that a user would notice
 - A machine's first layout fixes its banks, and a sister machine is one with the same banks. A
@@ -38,19 +43,35 @@ None.
   message gives the spelling in use. A spelling is free once its last layout is deleted.
 - Names are looked up exactly, and reel names aren't compared. An old journal that has both M1 and
   m1 keeps both, and both can be used, also as a copy's destination.
+- `export` quotes a cell only if it holds a comma or a quote, and alters no name. So a spreadsheet
+  may take a reel such as =A1 for a formula, or 0402 for a number, unless it's opened as text.
+- A loaded file's first row is its header, even if it's blank. Only the four columns can't be
+  repeated. Cells in other columns, or past the header's end, are ignored, but a row that has only
+  such cells isn't empty, and is bad.
+- Any white space around a cell's text is dropped, inside or outside its quotes. A quote in the
+  middle of an unquoted cell is part of its text. Text after a closing quote, or a carriage return
+  that ends no line, makes a row bad in whichever column it is.
+- A bad row gets one reason, and takes no slot from the rows below it. Rows count as in a
+  spreadsheet: an empty one counts, and a line break inside a cell doesn't.
+- A reel in a loaded file has to be a valid new name, unless that same layout already has it.
+- `load` reads all of its file before it waits for its turn. It reports the first of these: a file
+  that can't be read, a missing or damaged journal, a missing layout, what's wrong in the file, and
+  the want of `--replace`. With `--preview`, `--replace` makes no difference.
+- In a changeover, a feeder stays if both layouts have the same reel and width at the same first
+  slot. Notes link the others that have the same reel and width, paired in slot order.
 - A change that succeeds prints nothing, except that the first one in a folder says that it has
   started a journal. Only `create` starts one, and one that fails to save its layout doesn't count.
 - Where there's no journal, every other command exits with 3, names the folder and makes nothing.
   A journal whose layouts have all been deleted is still a journal.
 - A file in the folder's place, or a link that leads nowhere, stops every command with exit code 3.
 - After exit code 3 a change wasn't made, unless the message says that it may or may not be saved.
-- On a full disk, `sheet` and `list` still print, with exit code 0. If the journal has no room to
-  recover, every command warns on standard error that an earlier failed change may show now and be
-  gone after a power cut. The warning isn't on the sheet itself.
+- On a full disk, the commands that only print still do, with exit code 0. If the journal has no
+  room to recover, every command warns on standard error that an earlier failed change may show now
+  and be gone after a power cut. The warning isn't on the sheet itself.
 - Commands on one folder wait their turn, with no time limit.
-- A journal belongs to one account: its files are private to the user who created them. `sheet` and
-  `list` need to write them too, because they finish the recovery from a crash before they print. So
-  a read-only backup has to be copied before it can be read.
+- A journal belongs to one account: its files are private to the user who created them. Commands
+  that only print need to write them too, because they finish the recovery from a crash first. So a
+  read-only backup has to be copied before it can be read.
 - A damaged last_change stops every command with exit code 3, even if the layouts are all there,
   since nothing then shows that they are.
 - A change that was journaled, but couldn't be noted in last_change, exits with 3 and says that it
