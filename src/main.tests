@@ -292,6 +292,15 @@ test "layouts are listed in order, until they're deleted" with scenarios {
   })
 }
 
+const radio_export = "Bank,Slot,Feeder,Reel\n1,1,single,R1\n1,2,double,J4\n"
+
+test "a layout is exported as CSV" with scenarios {
+  with_radio(() => {
+    expect run_command("export M1 radio") == CommandResult { stdout: radio_export }
+    is_refused("export M1 clock", "M1 has no layout for clock")
+  })
+}
+
 // One of each kind of change. Several of them compete for a slot or for a layout.
 table Write | arguments: Str {
   create    | "create M2 radio --banks 4,4"
@@ -304,12 +313,14 @@ table Write | arguments: Str {
 
 const reads: List<Text> = ["list", "sheet M1 radio", "sheet M2 radio"]
 
+const other_reads: List<Text> = ["export M1 radio"]
+
 test "no command answers from a folder that it can't look in" with scenarios {
   with_radio(() => {
     write_file("notes.txt", "")
     main_host().edit_disk(disk => { disk.denied = ["data"] })
     folder = each("notes.txt", "notes.txt/", "notes.txt/below", "data")
-    for arguments in reads + Write.all.map(write => "{write.arguments}") {
+    for arguments in reads + other_reads + Write.all.map(write => "{write.arguments}") {
       outcome = run_command("--data {folder} {arguments}")
       expect outcome.exit_code == 3 and outcome.stdout == ""
     }
@@ -327,6 +338,7 @@ test "where there's no journal, only create makes anything or answers" with scen
 
     found = main_host().edit_disk(disk => (copy disk.files, copy disk.folders))
     for arguments in reads
+        + other_reads
         + Write.all.filter(write => write != :create).map(write => "{write.arguments}") {
       finds_no_journal("{option} {arguments}", folder)
       expect main_host().edit_disk(disk => (copy disk.files, copy disk.folders)) == found
@@ -696,7 +708,8 @@ test "so it is for every command, with a file overwritten by an older one or ano
     }
 
     succeeds("assign M1 radio 2:4 U2")
-    survives_damage(each(reads + Write.all.map(write => "{write.arguments}")), _ => copy strays)
+    commands = reads + other_reads + Write.all.map(write => "{write.arguments}")
+    survives_damage(each(commands), _ => copy strays)
   })
 }
 

@@ -14,6 +14,7 @@ import storage/receipt
 import ./messages
 import ./options { Command, Options }
 import ./sheet
+import ./spreadsheet
 
 const exit_refused: u8 = 1
 const exit_io_failed: u8 = 3
@@ -77,7 +78,7 @@ spec fn asked_for(command: Command) -> Change? {
     )
     :delete(machine, product, flags) =>
       :delete(id: LayoutId { machine, product }, may_have_feeders: flags.force)
-    :sheet(_, _) | :list => none
+    :sheet(_, _) | :export(_, _) | :list => none
   }
 }
 
@@ -103,6 +104,10 @@ fn carry_out(folder: Path, command: Command) {
       id = LayoutId { machine, product }
       saved = journal.read(folder)
       io.write_stdout(sheet.setup_sheet(id, saved.layout(id)))
+    }
+    :export(machine, product) => {
+      saved = journal.read(folder)
+      io.write_stdout(spreadsheet.export(saved.layout(LayoutId { machine, product })))
     }
   }
 }

@@ -1,7 +1,7 @@
 // One layout: which feeder sits in which slots of a machine's banks.
 pub module
 
-import ./slots { Banks, Feeder, Slot, Width, covers, lies_in_a_bank, overlap }
+import ./slots { Banks, Feeder, Placement, Slot, Width, covers, lies_in_a_bank, overlap }
 
 // Each feeder is kept under its first slot.
 pub type Layout { pub readonly banks: Banks, pub readonly feeders: Map<Slot, Feeder> }
@@ -44,6 +44,13 @@ pub spec fn Layout.has_room(self, start: Slot, width: Width, leaving: Slot?) -> 
   lies_in_a_bank(@banks, start, width) and every other, feeder in @feeders {
     other == leaving or not overlap(start, width, other, feeder.width)
   }
+}
+
+// Returns the feeders in slot order.
+pub fn Layout.placements(self) -> List<Placement> {
+  @feeders
+    .map((start, feeder) => Placement { start, feeder })
+    .sorted_by(placement => (placement.start.bank, placement.start.number))
 }
 
 // Returns the first slot of the feeder that takes up `slot`.

@@ -18,6 +18,9 @@ pub table Width | slots: Positive {
 
 pub data Feeder { reel: Name, width: Width }
 
+// A feeder, with the first slot that it takes.
+pub data Placement { start: Slot, feeder: Feeder }
+
 // Whether a feeder of this width that starts at `start` takes up `slot`.
 pub spec fn covers(start: Slot, width: Width, slot: Slot) -> Bool {
   slot.bank == start.bank
