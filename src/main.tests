@@ -301,6 +301,32 @@ test "a layout is exported as CSV" with scenarios {
   })
 }
 
+test "a changeover is between two of one machine's products" with scenarios {
+  with_radio(() => {
+    succeeds("create M1 tv --banks 4,4")
+    succeeds("assign M1 tv 1:1 R1")
+    succeeds("assign M1 tv 2:3 J4 --double")
+    succeeds("assign M1 radio 1:4 LED-red")
+    succeeds("create M2 clock --banks 4,4")
+    found = files_in("data")
+    stdout = """
+      Changeover from radio to tv on M1
+
+      Step  Bank  Slots  Feeder  Reel     Note
+      off   1     2-3    double  J4       to 2:3
+      off   1     4      single  LED-red
+      on    2     3-4    double  J4       from 1:2
+
+      Feeders that stay: 1
+
+      """
+    expect run_command("changeover M1 radio tv") == CommandResult { stdout }
+    is_refused("changeover M1 radio clock", "M1 has no layout for clock")
+    is_refused("changeover M1 clock radio", "M1 has no layout for clock")
+    expect files_in("data") == found
+  })
+}
+
 // One of each kind of change. Several of them compete for a slot or for a layout.
 table Write | arguments: Str {
   create    | "create M2 radio --banks 4,4"
@@ -313,7 +339,7 @@ table Write | arguments: Str {
 
 const reads: List<Text> = ["list", "sheet M1 radio", "sheet M2 radio"]
 
-const other_reads: List<Text> = ["export M1 radio"]
+const other_reads: List<Text> = ["export M1 radio", "changeover M1 radio radio"]
 
 test "no command answers from a folder that it can't look in" with scenarios {
   with_radio(() => {

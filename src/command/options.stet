@@ -26,6 +26,8 @@ pub type Command =
   | delete(machine: Name, product: Name, Delete)
   // print the setup sheet
   | sheet(machine: Name, product: Name)
+  // print the steps that change a machine over from one product to another
+  | changeover(machine: Name, from: Name, to: Name)
   // print a layout as CSV
   | export(machine: Name, product: Name)
   // list the layouts

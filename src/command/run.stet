@@ -78,7 +78,7 @@ spec fn asked_for(command: Command) -> Change? {
     )
     :delete(machine, product, flags) =>
       :delete(id: LayoutId { machine, product }, may_have_feeders: flags.force)
-    :sheet(_, _) | :export(_, _) | :list => none
+    :sheet(_, _) | :changeover(_, _, _) | :export(_, _) | :list => none
   }
 }
 
@@ -104,6 +104,16 @@ fn carry_out(folder: Path, command: Command) {
       id = LayoutId { machine, product }
       saved = journal.read(folder)
       io.write_stdout(sheet.setup_sheet(id, saved.layout(id)))
+    }
+    :changeover(machine, from, to) => {
+      saved = journal.read(folder)
+      io.write_stdout(
+        sheet.changeover_sheet(
+          "Changeover from {from} to {to} on {machine}",
+          saved.layout(LayoutId { machine, product: from }),
+          saved.layout(LayoutId { machine, product: to }),
+        )
+      )
     }
     :export(machine, product) => {
       saved = journal.read(folder)

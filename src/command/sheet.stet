@@ -1,8 +1,10 @@
-// What the command prints: the setup sheet that an operator follows, and the list of layouts.
+// The tables that the command prints: the setup sheet and the changeover that an operator follows,
+// and the list of layouts.
 import unicode
+import rules/changeover { Changeover }
 import rules/floor { Floor, LayoutId }
 import rules/layout { Layout }
-import rules/slots { Slot }
+import rules/slots { Placement, Slot }
 import ./options { BankSizes }
 
 // Lists every slot in order. Empty ones are there too, so that a feeder left in one gets noticed.
@@ -32,6 +34,28 @@ fn empty_row(bank: Int, first: Int, last: Int) -> List<Text> {
 
 fn span(first: Int, last: Int) -> Text {
   if first == last { "{first}" } else { "{first}-{last}" }
+}
+
+pub fn changeover_sheet(title: Str, from: Layout, to: Layout) -> Text {
+  Changeover { off, on, staying } = Changeover.between(from, to)
+  var rows: List<List<Text>> = [["Step", "Bank", "Slots", "Feeder", "Reel", "Note"]]
+  for at, partner in changeover.partners(off, on) {
+    rows.push(step_row("off", off[at], partner.map(slot => "to {slot}")))
+  }
+
+  for at, partner in changeover.partners(on, off) {
+    rows.push(step_row("on", on[at], partner.map(slot => "from {slot}")))
+  }
+
+  "{title}\n\n{unicode.format_table(rows, [])}\nFeeders that stay: {staying}\n"
+}
+
+fn step_row(step: Str, placement: Placement, note: Text?) -> List<Text> {
+  Placement { start, feeder } = placement
+  taken = span(start.number, start.number - 1 + feeder.width.slots)
+  var row: List<Text> = [step, "{start.bank}", taken, feeder.width.name, feeder.reel]
+  if note is some(words) { row.push(words) }
+  row
 }
 
 pub fn layout_list(floor: Floor) -> Text {
