@@ -27,6 +27,8 @@ pub fn for_layout(refusal: LayoutRefusal) -> Text {
     :copy_onto_itself(id) => "the layout is already on {id.machine}, so name another machine"
     :has_feeders(id) =>
       "the layout for {id.product} on {id.machine} still has feeders, so it takes --force"
+    :would_replace_feeders(id) =>
+      "the layout for {id.product} on {id.machine} already has feeders, so it takes --replace"
     :machine_looks_like(typed, in_use) =>
       "{typed} looks like the machine {in_use}, so use that spelling"
     :product_looks_like(typed, in_use) =>

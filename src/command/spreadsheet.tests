@@ -7,11 +7,7 @@ fn placed(bank: Positive, number: Positive, width: Width, reel: Name) -> Placeme
   Placement { start: Slot { bank, number }, feeder: Feeder { reel, width } }
 }
 
-fn layout_of(placements: [Placement]) -> Layout {
-  var layout = Layout.new([12, 4])
-  for placement in placements { layout.assign(placement.start, placement.feeder) }
-  layout
-}
+fn layout_of(placements: [Placement]) -> Layout { Layout.of([12, 4], placements) }
 
 test "an export has a row for each feeder, in slot order" {
   layout =

@@ -1,9 +1,9 @@
 // Every layout on the factory floor, and the changes that can be made to them.
 pub module
 
-import ./layout { Layout, SlotRefusal }
+import ./layout { Layout, SlotRefusal, all_fit }
 import ./names { Name, look_alike }
-import ./slots { Banks, Feeder, Slot, covers }
+import ./slots { Banks, Feeder, Placement, Slot, covers }
 
 pub data LayoutId { machine: Name, product: Name }
 
@@ -22,6 +22,7 @@ pub type Change =
   | remove(id: LayoutId, slot: Slot)
   | copy_to(id: LayoutId, original: LayoutId, may_replace: Bool)
   | delete(id: LayoutId, may_have_feeders: Bool)
+  | load(id: LayoutId, placements: List<Placement>, may_replace: Bool)
 
 pub type LayoutRefusal =
   | no_such_layout(LayoutId)
@@ -29,6 +30,7 @@ pub type LayoutRefusal =
   | other_banks(machine: Name, has: Banks, wanted: Banks)
   | copy_onto_itself(LayoutId)
   | has_feeders(LayoutId)
+  | would_replace_feeders(LayoutId)
   | machine_looks_like(typed: Name, in_use: Name)
   | product_looks_like(typed: Name, in_use: Name)
 
@@ -36,7 +38,7 @@ pub type LayoutRefusal =
 pub spec fn Change.target(self) -> LayoutId {
   match self {
     :create(id, _) | :assign(id, _, _) | :move(id, _, _) | :remove(id, _) => id
-    :copy_to(id, _, _) | :delete(id, _) => id
+    :copy_to(id, _, _) | :delete(id, _) | :load(id, _, _) => id
   }
 }
 
@@ -67,6 +69,12 @@ pub fn Floor.apply(edit self, change: Change) fails LayoutRefusal | SlotRefusal 
     every id, layout in old @layouts { identical(@layouts.get(id), layout) }
   }
 
+  claim if change is :load(_, _, false) {
+    every id, layout in old @layouts {
+      layout.feeders.is_empty() or identical(@layouts.get(id), layout)
+    }
+  }
+
   claim every id, layout in old @layouts {
     @layouts.has(id) or layout.feeders.is_empty() or change == :delete(id, true)
   }
@@ -78,6 +86,7 @@ pub fn Floor.apply(edit self, change: Change) fails LayoutRefusal | SlotRefusal 
     :remove(id, slot) => @layout_to_edit(id).remove(slot)
     :copy_to(id, original, may_replace) => @copy_layout(original, id, may_replace)
     :delete(id, may_have_feeders) => @delete(id, may_have_feeders)
+    :load(id, placements, may_replace) => @load(id, placements, may_replace)
   }
 }
 
@@ -116,6 +125,9 @@ pub spec fn is_allowed(change: Change, floor: Floor) -> Bool {
       and floor.may_have_banks(id.machine, layout.banks)
     :delete(_, may_have_feeders) =>
       target is some(layout) and (layout.feeders.is_empty() or may_have_feeders)
+    :load(_, placements, may_replace) => target is some(layout)
+      and (layout.feeders.is_empty() or may_replace)
+      and all_fit(layout.banks, placements)
   }
 }
 
@@ -164,6 +176,10 @@ spec fn is_as_asked(change: Change, before: Floor, after: Floor) -> Bool {
       }
     :copy_to(_, original, _) => identical(left, before.layouts.get(original))
     :delete(_, _) => left is none
+    :load(_, placements, _) => found is some(was)
+      and left is some(now)
+      and now.banks == was.banks
+      and now.has_exactly(placements)
   }
 }
 
@@ -201,6 +217,15 @@ fn Floor.copy_layout(edit self, original: LayoutId, id: LayoutId, may_replace: B
   layout = @layout(original)
   if id == original { fail LayoutRefusal.copy_onto_itself(id) }
   @put(id, layout, may_replace)
+}
+
+fn Floor.load(edit self, id: LayoutId, placements: [Placement], may_replace: Bool) {
+  edit layout = @layout_to_edit(id)
+  if not layout.feeders.is_empty() and not may_replace {
+    fail LayoutRefusal.would_replace_feeders(id)
+  }
+
+  layout = Layout.of(layout.banks, placements)
 }
 
 fn Floor.put(edit self, id: LayoutId, take layout: Layout, may_replace: Bool) {

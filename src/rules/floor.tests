@@ -1,3 +1,5 @@
+import ./slots { Positive }
+
 fn radio(machine: Name) -> LayoutId { LayoutId { machine, product: "radio" } }
 fn clock(machine: Name) -> LayoutId { LayoutId { machine, product: "clock" } }
 
@@ -53,4 +55,27 @@ test "a machine's banks go with its last layout" {
 
   floor.apply(:delete(clock("M1"), false))
   floor.apply(:create(radio("M1"), [9]))
+}
+
+fn double_at(number: Positive) -> Placement {
+  Placement { start: Slot { bank: 1, number }, feeder: Feeder { reel: "B", width: :double } }
+}
+
+test "a load gives a layout just its feeders, and replaces others only if it's asked to" {
+  var floor = small_floor()
+  expect floor.apply(:load(radio("M1"), [], false)) fails LayoutRefusal.would_replace_feeders(_)
+  floor.apply(:load(radio("M1"), [double_at(2)], true))
+  expect floor.layout(radio("M1")).placements() == [double_at(2)]
+
+  floor.apply(:load(radio("M1"), [], true))
+  floor.apply(:load(radio("M1"), [double_at(3), double_at(1)], false))
+  expect floor.layout(radio("M1")).placements() == [double_at(1), double_at(3)]
+}
+
+test "a load that's refused changes nothing" {
+  var floor = small_floor()
+  expect floor.apply(:load(clock("M1"), [], true)) fails LayoutRefusal.no_such_layout(_)
+  placements: List<Placement> = [double_at(2), double_at(each(1..=5))]
+  expect floor.apply(:load(radio("M1"), placements, true)) fails SlotRefusal(_)
+  expect floor.layouts == small_floor().layouts
 }

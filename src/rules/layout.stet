@@ -1,7 +1,7 @@
 // One layout: which feeder sits in which slots of a machine's banks.
 pub module
 
-import ./slots { Banks, Feeder, Placement, Slot, Width, covers, lies_in_a_bank, overlap }
+import ./slots { Banks, Feeder, Placement, Positive, Slot, Width, covers, lies_in_a_bank, overlap }
 
 // Each feeder is kept under its first slot.
 pub type Layout { pub readonly banks: Banks, pub readonly feeders: Map<Slot, Feeder> }
@@ -36,6 +36,38 @@ pub fn Layout.new(take banks: Banks) -> Layout {
   claim result.banks == old banks and result.feeders.is_empty()
 
   Layout { banks, feeders: Map() }
+}
+
+// Returns a layout with just these feeders.
+pub fn Layout.of(banks: Banks, placements: [Placement]) -> Layout fails SlotRefusal {
+  claim succeeds == all_fit(banks, placements)
+  claim if succeeds { result.banks == banks and result.has_exactly(placements) }
+
+  var layout = Layout.new(banks)
+  for placement in placements { layout.assign(placement.start, placement.feeder) }
+  layout
+}
+
+// Whether each of these feeders lies in a bank, and no two share a slot.
+pub spec fn all_fit(banks: [Positive], placements: [Placement]) -> Bool {
+  every at, next in placements {
+    lies_in_a_bank(banks, next.start, next.feeder.width) and every earlier in 0..at {
+      not overlap(
+        next.start,
+        next.feeder.width,
+        placements[earlier].start,
+        placements[earlier].feeder.width,
+      )
+    }
+  }
+}
+
+// Whether the layout has each of these feeders, and no other.
+pub spec fn Layout.has_exactly(self, placements: [Placement]) -> Bool {
+  (every placement in placements { @feeders.get(placement.start) == placement.feeder })
+    and every start, _ in @feeders {
+      any placement in placements { placement.start == start }
+    }
 }
 
 // Whether a feeder would lie in a bank and share no slot with another. A feeder that's being moved
