@@ -1,5 +1,4 @@
-import rules/names { Name }
-import rules/slots { Feeder, Positive, Slot, Width }
+import rules/slots { Positive }
 
 const header = "Bank,Slot,Feeder,Reel\n"
 
@@ -26,4 +25,120 @@ test "a cell is quoted only if it holds a comma or a quote" {
     ("\u{feff}R1", "\u{feff}R1"),
   )
   expect export(layout_of([placed(1, 1, :single, reel)])) == "{header}1,1,single,{cell}\n"
+}
+
+fn loaded(contents: [u8]) -> List<Placement> { read(contents, Layout.new([12, 4])).placements() }
+
+test "a file is read as a spreadsheet saves it" {
+  expect loaded(
+    each(
+      "Bank,Slot,Feeder,Reel\n1,2,double,A\n2,1,single,\"b,\"\"\"",
+      "\u{feff}\"REEL\",slot,,,bank, Feeder \r\n\"b,\"\"\",1,,,2,SINGLE\r\nA,2,x,x,1,Double\r\n",
+      header
+        + "\n,,,\n \n\"\", ,\u{a0}\n 1\t,\"2\",\" double \",A\u{a0}\n2,01,single, \"b,\"\"\" \n\n",
+      "Note,Note,{header}\"two\r\n\r\nlines\",5\" wide,1,2,double,A,extra\n,,2,1,single,\"b,\"\"\"\n",
+    )
+  ) == [placed(1, 2, :double, "A"), placed(2, 1, :single, "b,\"")]
+}
+
+test "a header alone means no feeders" {
+  expect loaded(each(header, header.trim(), header + ",,,\n")).is_empty()
+}
+
+test "a file that's wrong as a whole is refused" {
+  expect loaded(each("", "\u{feff}")) fails FileRefusal.empty
+  expect loaded(concat([header, "1,1,single,", [0xb5]])) fails FileRefusal.not_utf8
+  expect loaded(header + "x\n1,1,single,\"A\n1,2,single,B\n") fails FileRefusal.open_quote(3)
+  expect loaded("\"" + header) fails FileRefusal.open_quote(1)
+  expect loaded(each("\n" + header, header.replace(",", ";"))) fails FileRefusal.lacks(:bank)
+}
+
+fn refusal_of(contents: [u8]) -> FileRefusal? {
+  _ = loaded(contents) catch refusal { return refusal }
+  none
+}
+
+test "each of the four columns has to be there once" {
+  column = each(Column.all)
+  expect refusal_of(header.replace(column.heading, "Other")) == FileRefusal.lacks(column)
+  expect refusal_of("{column.name} ,{header}") == FileRefusal.repeats(column)
+}
+
+fn faults_in(contents: [u8]) -> List<(Int, RowFault)> {
+  some(:bad_rows(rows)) = refusal_of(contents) else return []
+  rows.map(row => (row.number, row.fault))
+}
+
+test "a row is bad if a cell is missing or malformed, and the rows below are still checked" {
+  (row, fault) = each(
+    (",1,single,A", RowFault.missing(:bank)),
+    (",,,,remark", RowFault.missing(:bank)),
+    ("1", RowFault.missing(:slot)),
+    ("1,1, ,A", RowFault.missing(:feeder)),
+    ("1,1,single", RowFault.missing(:reel)),
+    ("0,1,single,A", RowFault.malformed(:bank)),
+    ("+1,1,single,A", RowFault.malformed(:bank)),
+    ("1,1.0,single,A", RowFault.malformed(:slot)),
+    ("1,2-3,double,A", RowFault.malformed(:slot)),
+    ("1,9223372036854775808,single,A", RowFault.malformed(:slot)),
+    ("1,1,triple,A", RowFault.malformed(:feeder)),
+    ("1,1,single,\"A\nB\"", RowFault.malformed(:reel)),
+    ("1,1,single,A\u{200b}", RowFault.malformed(:reel)),
+    ("1,1,single,\"A\"B", RowFault.not_csv(:text_after_quote)),
+    ("1,1,\"single\"x,\"A\nB\"", RowFault.not_csv(:text_after_quote)),
+    ("1,1,single,A\rB", RowFault.not_csv(:bare_cr)),
+  )
+  expect faults_in("{header}{row}\n1,1,single,B\n\n{row}\n") == [(2, fault), (5, fault)]
+}
+
+test "a clash names the row that has the slot, and a bad row takes no slot" {
+  wide = Feeder { reel: "A", width: :double }
+  rows = "1,2,double,A\n1,3,double,B\n1,4,single,C\n1,1,double,D\n1,1,single,E\n1,2,double,A\n"
+  expect faults_in(header + rows) == [
+    (3, :refused(:taken(Slot { bank: 1, number: 3 }, wide), 2)),
+    (5, :refused(:taken(Slot { bank: 1, number: 2 }, wide), 2)),
+    (7, :refused(:taken(Slot { bank: 1, number: 2 }, wide), 2)),
+  ]
+}
+
+test "a name that the saved layout has is valid in any slot, but no other like it is" {
+  saved = layout_of([placed(1, 1, :single, "R\u{ad}1")])
+  expect read(header + "2,1,double,R\u{ad}1", saved).placements()
+    == [placed(2, 1, :double, "R\u{ad}1")]
+  expect read(header + "1,1,single,R\u{ad}2", saved) fails FileRefusal.bad_rows(_)
+}
+
+test "a row can be of any length" {
+  reel = "x".repeat(2 << 20)
+  expect loaded("{header}1,1,single,{reel}")[0].feeder.reel == reel
+}
+
+fn reads_back(layout: Layout) { expect read(export(layout), layout) == layout }
+
+test "a layout's own export reads back as that layout" (placements: List<Placement>) {
+  var layout = Layout.new(List.filled(9, Int.max_value()))
+  for Placement { start, feeder } in placements {
+    layout.assign(Slot { ..start, bank: start.bank % 9 + 1 }, feeder) catch _ {}
+  }
+
+  reads_back(layout)
+}
+
+test "so it does with any short name of awkward characters" {
+  run_as_written()
+  pieces = ["", "a", ",", "\"", " ", "\u{a0}", "\u{feff}", "\u{200b}", "\\", "=", "'", "#"]
+  for a in pieces {
+    for b in pieces {
+      for c in pieces {
+        for d in pieces {
+          reel = Name.of("{a}{b}{c}{d}") else continue
+          reads_back(layout_of([placed(1, 1, :single, reel), placed(2, 3, :double, reel)]))
+        }
+      }
+    }
+  }
+}
+
+test "no file makes the reader panic" (contents: List<u8>) {
+  _ = refusal_of(concat([each("", header), contents]))
 }
