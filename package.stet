@@ -6,5 +6,6 @@ folder src/command trusted
 
 // All that this program may access. If its code needs more, stet check says what to add.
 limits src/main.stet
+  may read $3
   may edit $--data, data
   only src/storage/ may use files

@@ -87,6 +87,17 @@ truncate -s "$offset" "$file"
 expect_exit 0 "$PROGRAM" --data holed sheet M1 radio
 expect_text out '1     2-3    double  J4'
 
+# An export is piped into a load of the same journal, even if the load is first to start.
+expect_exit 0 "$PROGRAM" create M1 tv --banks 4,4
+"$PROGRAM" export M1 radio > radio.csv
+(sleep 0.2 && "$PROGRAM" export M1 radio) | expect_exit 0 timeout 20 "$PROGRAM" load M1 tv -
+"$PROGRAM" export M1 tv | diff radio.csv -
+
+# package.stet lets a load read its file, wherever that is and wherever the options stand.
+ln -s "$PWD/radio.csv" unused/linked.csv
+expect_exit 0 "$PROGRAM" --data data load --replace M1 tv unused/linked.csv
+expect_exit 3 "$PROGRAM" load M1 tv missing.csv --replace
+
 # A sheet that couldn't be written isn't reported as printed.
 if [ -c /dev/full ]; then
   expect_exit 3 sh -c '"$PROGRAM" sheet M1 radio > /dev/full'

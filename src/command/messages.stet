@@ -3,6 +3,7 @@ import rules/floor { LayoutRefusal }
 import rules/layout { SlotRefusal }
 import storage/receipt
 import ./options { BankSizes }
+import ./spreadsheet { FileRefusal, RowFault }
 
 pub fn for_slot(refusal: SlotRefusal) -> Text {
   match refusal {
@@ -33,6 +34,28 @@ pub fn for_layout(refusal: LayoutRefusal) -> Text {
       "{typed} looks like the machine {in_use}, so use that spelling"
     :product_looks_like(typed, in_use) =>
       "{typed} looks like the product {in_use}, so use that spelling"
+  }
+}
+
+// Returns a line for each thing that's wrong.
+pub fn for_file(refusal: FileRefusal) -> List<Text> {
+  match refusal {
+    :empty => ["the file is empty"]
+    :not_utf8 => ["the file isn't UTF-8, so save it as CSV UTF-8"]
+    :open_quote(row) => ["a quote in row {row} is left open"]
+    :lacks(column) => ["the file's first row has no {column.heading} column"]
+    :repeats(column) => ["the file's first row repeats the {column.heading} column"]
+    :bad_rows(rows) => rows.map(row => "row {row.number}: {for_row(row.fault)}")
+  }
+}
+
+fn for_row(fault: RowFault) -> Text {
+  match fault {
+    :not_csv(kind) => "{kind.message()}"
+    :missing(column) => "{column.heading} is missing"
+    :malformed(column) => "{column.heading} {column.rule}"
+    :refused(refusal, none) => for_slot(refusal)
+    :refused(refusal, some(earlier)) => "{for_slot(refusal)}, from row {earlier}"
   }
 }
 

@@ -22,6 +22,8 @@ pub type Command =
   | remove(machine: Name, product: Name, slot: Slot)
   // copy a layout to a sister machine
   | copy_to(machine: Name, product: Name, sister: NewName, CopyTo)
+  // give a layout just the feeders in a CSV file, or with - in standard input
+  | load(machine: Name, product: Name, file: cli.FileOrDash, Load)
   // delete a layout
   | delete(machine: Name, product: Name, Delete)
   // print the setup sheet
@@ -45,6 +47,10 @@ pub data Assign {
 
 pub data CopyTo {
   replace: Bool,  // overwrite the sister's layout for this product
+}
+
+pub data Load {
+  replace: Bool,  // load it even if the layout has feeders
 }
 
 pub data Delete {

@@ -7,14 +7,15 @@ import io
 import system
 import rules/floor { Change, LayoutId, LayoutRefusal }
 import rules/layout { SlotRefusal }
-import rules/slots { Feeder }
+import rules/slots { Feeder, Placement }
 import server/wal
+import storage/input
 import storage/journal
 import storage/receipt
 import ./messages
 import ./options { Command, Options }
 import ./sheet
-import ./spreadsheet
+import ./spreadsheet { FileRefusal }
 
 const exit_refused: u8 = 1
 const exit_io_failed: u8 = 3
@@ -22,9 +23,7 @@ const exit_io_failed: u8 = 3
 pub fn from_command_line() -> u8 {
   // A run saves the change that its command line asks for, and nothing else.
   claim before wal.BlockingLog.append(_, saved) {
-    any cli.read<Options> returned given {
-      asked_for(given.command) is some(change) and journal.is_record_of(saved, [change])
-    }
+    any cli.read<Options> returned given { is_asked_for(saved, given.command) }
   }
 
   claim wal.BlockingLog.append.calls.size <= 1
@@ -32,7 +31,7 @@ pub fn from_command_line() -> u8 {
 
   // A change exits with 0 exactly when the journal has confirmed it, and a refused one isn't saved.
   claim every cli.read<Options> returned given {
-    asked_for(given.command) is none or (result == 0) == journal.is_confirmed()
+    only_reads(given.command) or (result == 0) == journal.is_confirmed()
   }
 
   claim if result == 1 { wal.BlockingLog.append never called }
@@ -43,6 +42,10 @@ pub fn from_command_line() -> u8 {
     return match failure {
       SlotRefusal(refusal) => report(exit_refused, messages.for_slot(refusal))
       LayoutRefusal(refusal) => report(exit_refused, messages.for_layout(refusal))
+      FileRefusal(refusal) => {
+        for line in messages.for_file(refusal) { _ = report(exit_refused, line) }
+        exit_refused
+      }
       journal.InDoubt(doubt) => report(
         exit_io_failed,
         "the change may or may not be saved, so check the sheet: {doubt.cause.operator_message()}",
@@ -58,7 +61,32 @@ pub fn from_command_line() -> u8 {
   0
 }
 
-// The change that a command stands for, or none if it only reads.
+spec fn only_reads(command: Command) -> Bool {
+  command is :sheet(_, _) | :changeover(_, _, _) | :export(_, _) | :list
+}
+
+// Whether `saved` is a record of just the change that a command stands for.
+spec fn is_asked_for(saved: [u8], command: Command) -> Bool {
+  if command is :load(machine, product, _, flags) {
+    is_load_of_file(saved, LayoutId { machine, product }, flags.replace)
+  } else {
+    asked_for(command) is some(change) and journal.is_record_of(saved, [change])
+  }
+}
+
+// Whether `saved` is a record of one load, with exactly the feeders that were found in the input.
+spec fn is_load_of_file(saved: [u8], id: LayoutId, may_replace: Bool) -> Bool {
+  any input.read returned contents {
+    any spreadsheet.read(parsed, _) returned layout {
+      parsed == contents and any placements: List<Placement> {
+        layout.has_exactly(placements)
+          and journal.is_record_of(saved, [:load(id, placements, may_replace)])
+      }
+    }
+  }
+}
+
+// The change that a command stands for, if its command line gives all of that.
 spec fn asked_for(command: Command) -> Change? {
   match command {
     :create(machine, product, flags) =>
@@ -78,7 +106,7 @@ spec fn asked_for(command: Command) -> Change? {
     )
     :delete(machine, product, flags) =>
       :delete(id: LayoutId { machine, product }, may_have_feeders: flags.force)
-    :sheet(_, _) | :changeover(_, _, _) | :export(_, _) | :list => none
+    :load(_, _, _, _) | :sheet(_, _) | :changeover(_, _, _) | :export(_, _) | :list => none
   }
 }
 
@@ -96,6 +124,11 @@ fn carry_out(folder: Path, command: Command) {
     :copy_to(machine, product, sister, copy_to) => {
       original = LayoutId { machine, product }
       save(folder, :copy_to(LayoutId { machine: sister, product }, original, copy_to.replace))
+    }
+    :load(machine, product, file, flags) => {
+      // This comes before the lock, which an `export` that's piped in needs first.
+      contents = input.read(file.path())
+      load(folder, LayoutId { machine, product }, contents, flags.replace)
     }
     :delete(machine, product, delete) =>
       save(folder, :delete(LayoutId { machine, product }, delete.force))
@@ -123,6 +156,24 @@ fn carry_out(folder: Path, command: Command) {
 }
 
 fn save(folder: Path, change: Change) {
+  finish(journal.begin(folder, may_start: change is :create(_, _)), change)
+}
+
+// The file is checked inside the edit, so against the very layout that it replaces.
+fn load(folder: Path, id: LayoutId, contents: [u8], may_replace: Bool) {
+  open = journal.begin(folder, may_start: false)
+  loaded = spreadsheet.read(contents, open.draft.layout(id)) catch refusal {
+    open.cancel()
+    fail refusal
+  }
+
+  finish(open, :load(id, loaded.placements(), may_replace))
+}
+
+// Makes one change in an edit that has just begun, and commits it unless it's refused.
+fn finish(take open: journal.Edit, change: Change) {
+  proved require open.changes.is_empty()
+
   // A change is reported as done only once it's committed, and a refused one is never committed.
   claim if succeeds { journal.Edit.commit returned _ }
   claim before journal.Edit.commit(_) { journal.Edit.apply(change: change) returned _ }
@@ -132,7 +183,6 @@ fn save(folder: Path, change: Change) {
   claim before wal.BlockingLog.append(_, saved) { journal.is_record_of(saved, [change]) }
   claim wal.BlockingLog.append.calls.size <= 1
 
-  var open = journal.begin(folder, may_start: change is :create(_, _))
   open.apply(change) catch refusal {
     open.cancel()
     fail refusal

@@ -33,8 +33,8 @@ pub unique type Edit {
   lock: io.Lock,
   folder: Path,
   stamp: Stamp,  // of the records that the log has
-  draft: Floor,
-  changes: List<Change> = [],
+  pub readonly draft: Floor,
+  pub readonly changes: List<Change> = [],
 } must finish
 
 // The disk failed in such a way that the next run may find the edit, whole, or may not.
