@@ -384,7 +384,7 @@ test "a bad row refuses the whole load, and each gets a line" with scenarios {
 
       """
     found = files_in("data")
-    flags = each("--replace", "")
+    flags = each("--replace", "--preview", "")
     expect run_command("load M1 radio bad.csv {flags}") == CommandResult { exit_code: 1, stderr }
     expect files_in("data") == found
   })
@@ -420,8 +420,9 @@ test "a file that can't be read exits with 3" with scenarios {
 
 test "a missing journal or layout is reported before what's wrong in the file" with scenarios {
   with_radio(() => {
-    finds_no_journal("load M1 radio - --data other", "other")
-    is_refused("load M1 tv -", "M1 has no layout for tv")
+    flags = each("", "--preview")
+    finds_no_journal("load M1 radio - --data other {flags}", "other")
+    is_refused("load M1 tv - {flags}", "M1 has no layout for tv")
   })
 }
 
@@ -447,6 +448,34 @@ test "a layout is loaded from standard input, and changed over to" with scenario
 
       """
     expect run_command("changeover M1 radio tv") == CommandResult { stdout }
+  })
+}
+
+test "a preview prints what a load would change, and saves nothing" with scenarios {
+  with_loaded_radio(() => {
+    write_file(
+      "swap.csv",
+      header
+        + "1,1,single,LED-red\n1,2,double,USB-C\n1,5,single,10k\n1,8,single,10k\n"
+        + "2,1,double,\"Jack, 1/4\"\"\"\n",
+    )
+    stdout = """
+      Changes to radio on M1
+
+      Step  Bank  Slots  Feeder  Reel     Note
+      off   1     1      single  10k      to 1:8
+      off   1     8      single  LED-red  to 1:1
+      on    1     1      single  LED-red  from 1:8
+      on    1     8      single  10k      from 1:1
+
+      Feeders that stay: 3
+
+      """
+    found = files_in("data")
+    flags = each("", "--replace")
+    expect run_command("load M1 radio swap.csv --preview {flags}") == CommandResult { stdout }
+    expect files_in("data") == found
+    expect run_command("export M1 radio").stdout == loaded_export
   })
 }
 

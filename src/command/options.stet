@@ -51,6 +51,7 @@ pub data CopyTo {
 
 pub data Load {
   replace: Bool,  // load it even if the layout has feeders
+  preview: Bool,  // check the file and print what would change, but save nothing
 }
 
 pub data Delete {

@@ -63,12 +63,13 @@ pub fn from_command_line() -> u8 {
 
 spec fn only_reads(command: Command) -> Bool {
   command is :sheet(_, _) | :changeover(_, _, _) | :export(_, _) | :list
+    or (command is :load(_, _, _, flags) and flags.preview)
 }
 
 // Whether `saved` is a record of just the change that a command stands for.
 spec fn is_asked_for(saved: [u8], command: Command) -> Bool {
   if command is :load(machine, product, _, flags) {
-    is_load_of_file(saved, LayoutId { machine, product }, flags.replace)
+    not flags.preview and is_load_of_file(saved, LayoutId { machine, product }, flags.replace)
   } else {
     asked_for(command) is some(change) and journal.is_record_of(saved, [change])
   }
@@ -128,7 +129,12 @@ fn carry_out(folder: Path, command: Command) {
     :load(machine, product, file, flags) => {
       // This comes before the lock, which an `export` that's piped in needs first.
       contents = input.read(file.path())
-      load(folder, LayoutId { machine, product }, contents, flags.replace)
+      id = LayoutId { machine, product }
+      if flags.preview {
+        preview(folder, id, contents)
+      } else {
+        load(folder, id, contents, flags.replace)
+      }
     }
     :delete(machine, product, delete) =>
       save(folder, :delete(LayoutId { machine, product }, delete.force))
@@ -153,6 +159,13 @@ fn carry_out(folder: Path, command: Command) {
       io.write_stdout(spreadsheet.export(saved.layout(LayoutId { machine, product })))
     }
   }
+}
+
+fn preview(folder: Path, id: LayoutId, contents: [u8]) {
+  saved = journal.read(folder)
+  layout = saved.layout(id)
+  title = "Changes to {id.product} on {id.machine}"
+  io.write_stdout(sheet.changeover_sheet(title, layout, spreadsheet.read(contents, layout)))
 }
 
 fn save(folder: Path, change: Change) {
