@@ -18,12 +18,19 @@ fn starts_journal(arguments: Str, folder: Str = "data") {
   expect run_command(arguments) == CommandResult { stderr: note }
 }
 
+// This keeps one of the radio's feeders, moves the other and adds two.
+const revision =
+  "Bank,Slot,Feeder,Reel\n1,1,single,R1\n1,2,single,C1\n1,3,double,J4\n2,2,single,C2\n"
+
+fn write_revision() { write_file("revision.csv", revision) }
+
 // Runs a test's commands on a machine where M1 has a radio layout with two feeders.
 fn with_radio(scene: fn()) {
   scenarios.run(main, autostart: false, () => {
     starts_journal("create M1 radio --banks 4,4")
     succeeds("assign M1 radio 1:1 R1")
     succeeds("assign M1 radio 1:2 J4 --double")
+    write_revision()
     scene()
   })
 }
@@ -487,11 +494,16 @@ table Write | arguments: Str {
   remove    | "remove M1 radio 1:3"
   copy_to   | "copy M1 radio M2"
   delete    | "delete M1 radio --force"
+  load      | "load M1 radio revision.csv --replace"
 }
 
 const reads: List<Text> = ["list", "sheet M1 radio", "sheet M2 radio"]
 
-const other_reads: List<Text> = ["export M1 radio", "changeover M1 radio radio"]
+const other_reads: List<Text> = [
+  "export M1 radio",
+  "changeover M1 radio radio",
+  "load M1 radio revision.csv --preview",
+]
 
 test "no command answers from a folder that it can't look in" with scenarios {
   with_radio(() => {
@@ -509,6 +521,7 @@ test "where there's no journal, only create makes anything or answers" with scen
   scenarios.run(main, autostart: false, () => {
     (option, folder) = each(("", "data"), ("--data share", "share"), ("--data a/b", "a/b"))
     state = each("missing", "empty", "other files")
+    write_revision()
     main_host().edit_disk(disk => disk.folders.clear())  // The machine starts with a data folder.
     if state != "missing" { write_file("{folder}/layouts.txt", "") }
     if state == "empty" { remove_file("{folder}/layouts.txt") }
@@ -537,6 +550,27 @@ test "whatever fails, move is all or nothing" with scenarios { is_all_or_nothing
 test "whatever fails, remove is all or nothing" with scenarios { is_all_or_nothing(:remove) }
 test "whatever fails, copy is all or nothing" with scenarios { is_all_or_nothing(:copy_to) }
 test "whatever fails, delete is all or nothing" with scenarios { is_all_or_nothing(:delete) }
+test "whatever fails, load is all or nothing" with scenarios { is_all_or_nothing(:load) }
+
+// Its record takes several blocks, and makes a checkpoint due.
+test "so is a load of many feeders" with scenarios {
+  with_radio(() => {
+    succeeds("create M2 radio --banks 95")
+    rows = List.filled_by(95, at => "1,{at + 1},single,{at.zero_pad(200)}\n")
+    write_file("many.csv", header + rows.join(""))
+    check_all_or_nothing("load M2 radio many.csv", reads: reads, ignored_files: [live_file()])
+  })
+}
+
+test "a load doesn't replace unasked a feeder that's put in at the same time" with scenarios {
+  with_radio(() => {
+    succeeds("create M2 radio --banks 4,4")
+    write_file("other.csv", radio_export)
+    load = "load M2 radio revision.csv"
+    other = each("assign M2 radio 2:4 U1", "load M2 radio other.csv")
+    check_concurrent(load, other, reads: reads)
+  })
+}
 
 test "whatever fails, the first change in a folder is made whole or not at all" with scenarios {
   scenarios.run(
@@ -962,6 +996,7 @@ test "whatever a command says of a change in doubt holds after a power cut, unle
     product = "x".repeat(4096)
     starts_journal("create M1 {product} --banks 4,4")
     succeeds("assign M1 {product} 1:2 J4 --double")
+    write_revision()
     change = each(Write.all).arguments.replace("radio", product)
     _ = run_on_dying_disk(change, each(0..16))
 
@@ -977,6 +1012,12 @@ test "whatever a command says of a change in doubt holds after a power cut, unle
 
     power_loss()
     set_free_bytes(1_000_000)
+    if question == change and change.starts_with("load") {
+      // A load that's repeated is accepted, so that wouldn't show whether it was there.
+      expect answer.exit_code == 0 and run_command("export M1 {product}").stdout == revision
+      return
+    }
+
     again = run_command(question)
     if question == change {
       expect again.exit_code == 1  // Whether the repeat was done or refused, the change was there.
@@ -1073,6 +1114,14 @@ test "a layout with invisible characters in its names can still be used" with sc
     layout = "\u{feff}M1 radio\u{200b}"
     force_checkpoint()
     expect run_command("sheet {layout}").stdout.contains("1     1      single  R\u{ad}1\n")
+
+    exported = run_command("export {layout}").stdout
+    expect run_command("load {layout} - --replace", exported) == CommandResult {}
+    expect run_command("export {layout}").stdout == exported
+
+    // The old name isn't brought into another layout that way.
+    succeeds("create M2 clock --banks 4")
+    expect run_command("load M2 clock -", exported).exit_code == 1
 
     succeeds("assign {layout} 1:2 R2")
     succeeds("remove {layout} 1:1")
