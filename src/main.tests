@@ -4,7 +4,7 @@ import server/scenarios {
   CommandResult, check_all_or_nothing, check_concurrent, count_files_containing, main_host,
   power_loss, read_file_bytes, remove_file, run_command, set_disk_fault, write_file,
 }
-import ./model { Key, Machine, Model, Plan, Slip, Step }
+import ./model { FileRow, Key, Machine, Model, Plan, Slip, Step }
 
 fn succeeds(arguments: Str) { expect run_command(arguments) == CommandResult {} }
 
@@ -1183,7 +1183,8 @@ fn compare_with_model(events: [Event]) -> Set<Text> {
         :command(step) => {
           arguments = expected.arguments(step, "R{index}")
           next = expected.after(step, "R{index}")
-          exit_code = run_command(arguments).exit_code
+          previews(expected, step)
+          exit_code = run_command(arguments, expected.input(step)).exit_code
           expect exit_code == if next is none { 1 } else { 0 }
           outcomes.add("{arguments.cut(' ').0} {exit_code}")
           if next is some(changed) { expected = copy changed }
@@ -1206,6 +1207,29 @@ fn shows(expected: Model) {
   for key, plan in expected.plans {
     expect model.loaded_from(run_command("sheet {expected.words(key)}").stdout, plan.shape)
       == plan.row
+    expect run_command("export {expected.words(key)}").stdout == plan.exported()
+
+    other = Key { ..key, product: if key.product is :radio { :clock } else { :radio } }
+    if expected.plans.get(other) is some(wanted) {
+      printed =
+        run_command("changeover {expected.words(key)} {expected.words(other).cut(' ').1 else ""}")
+      expect plan.following(printed.stdout) == wanted
+    }
+  }
+}
+
+// Expects a load's preview to name the bad rows, or else to lead to what the load would leave.
+fn previews(expected: Model, step: Step) {
+  :load(key, rows, _) = step else return
+  outcome = run_command("load {expected.words(key)} - --preview", expected.input(step))
+  if expected.after(:load(key, rows, true), "") is some(next) {
+    expect outcome.exit_code == 0
+    expect expected.plans[key].following(outcome.stdout) == next.plans[key]
+  } else {
+    expect outcome.exit_code == 1 and outcome.stdout == ""
+    expect outcome.stderr.lines()
+        .filter_map(line => (try line.strip_prefix("feeders: row ")).cut(':').0.to_int())
+      == expected.bad_rows(step)
   }
 }
 
@@ -1221,14 +1245,22 @@ fn draw_event(edit rng: random.Rng) -> Event {
   cell = rng.below(6)
   flag = rng.below(2) == 0
   slip = if rng.below(4) == 0 { Slip.all[rng.below(3)] } else { Slip.in_neither }
-  match rng.below(24) {
+  match rng.below(28) {
     0..=6 => :command(:assign(key, cell, flag))
     7..=11 => :command(:move(key, cell, rng.below(6)))
     12..=13 => :command(:remove(key, cell))
     14..=15 => :command(:create(key, if cell == 0 { :uneven } else { :even }, slip))
     16..=19 => :command(:copy_to(key, Machine.all[rng.below(2)], flag, slip is :in_machine))
     20..=21 => :command(:delete(key, flag))
-    22 => :checkpoint
+    22..=25 => {
+      rows = List.filled_by(rng.below(5), _ => FileRow {
+        cell: rng.below(6),
+        is_double: rng.below(3) == 0,
+      })
+
+      :command(:load(key, rows, flag))
+    }
+    26 => :checkpoint
     else => :power_cut
   }
 }
@@ -1237,7 +1269,7 @@ test "so do long runs, in which every command is both accepted and refused" with
   run_as_written()
   var rng = random.new(each(1, 2, 3, 4))
   outcomes = compare_with_model(List.filled_by(400, _ => draw_event(edit rng)))
-  for name in ["create", "assign", "move", "remove", "copy", "delete"] {
+  for name in ["create", "assign", "move", "remove", "copy", "delete", "load"] {
     expect outcomes.has("{name} 0") and outcomes.has("{name} 1")
   }
 }

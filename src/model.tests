@@ -22,8 +22,12 @@ pub type Step =
   | remove(Key, Cell)
   | copy_to(Key, sister: Machine, replace: Bool, slips: Bool)
   | delete(Key, force: Bool)
+  | load(Key, List<FileRow>, replace: Bool)
 
-// Each cell has the reel whose feeder is in it, or is "". No two reels have the same name.
+// A loaded reel is named after its row, so that layouts come to have reels in common.
+pub data FileRow { cell: Cell, is_double: Bool }
+
+// Each cell has the reel whose feeder is in it, or is "". No two of its reels have the same name.
 pub type Row = List<Text>
 
 pub data Plan { shape: Shape, row: Row }
@@ -64,7 +68,39 @@ pub fn Model.arguments(self, step: Step, reel: Str) -> Text {
     :copy_to(key, sister, replace, slips) =>
       "copy {@words(key)} {@spelled(sister.name, slips)} {flag("--replace", replace)}"
     :delete(key, force) => "delete {@words(key)} {flag("--force", force)}"
+    :load(key, _, replace) => "load {@words(key)} - {flag("--replace", replace)}"
   }
+}
+
+// The standard input for a step.
+pub fn Model.input(self, step: Step) -> Text {
+  :load(key, rows, _) = step else return ""
+  var file = "Bank,Slot,Feeder,Reel\n"
+  for at, row in rows {
+    slot = @slot_name(key, row.cell).replace(":", ",")
+    file.add("{slot},{if row.is_double { "double" } else { "single" }},L{at}\n")
+  }
+
+  file
+}
+
+// The numbers of the rows that a step has to report as bad.
+pub fn Model.bad_rows(self, step: Step) -> List<Int> {
+  :load(key, rows, _) = step else return []
+  (@plans.get(key) else return []).shape.filled(rows).1
+}
+
+// Assigns each row in turn. Returns what the good ones make, and the numbers of the others.
+fn Shape.filled(self, rows: [FileRow]) -> (Plan, List<Int>) {
+  var plan = Plan { shape: self, row: List.filled(6, "") }, bad = List<Int>()
+  for at, row in rows {
+    match plan.with_reel("L{at}", row.cell, if row.is_double { 2 } else { 1 }) {
+      some(next) => plan = copy next
+      none => bad.push(at + 2)
+    }
+  }
+
+  (plan, bad)
 }
 
 fn Model.slot_name(self, key: Key, cell: Cell) -> Text {
@@ -104,6 +140,12 @@ pub fn Model.after(self, step: Step, reel: Str) -> Model? {
       var plans = copy @plans
       plans.retain((other, _) => other != key)
       Model { ..self, plans }
+    }
+    :load(key, rows, replace) => {
+      had = try @plans.get(key)
+      (plan, bad) = had.shape.filled(rows)
+      if not bad.is_empty() or (had.feeder_count() > 0 and not replace) { return none }
+      @with_plan(key, plan)
     }
   }
 }
@@ -172,4 +214,38 @@ pub fn loaded_from(sheet: Str, shape: Shape) -> Row {
   }
 
   row
+}
+
+pub fn Plan.exported(self) -> Text {
+  var file = "Bank,Slot,Feeder,Reel\n"
+  for cell, reel in @row {
+    if reel == "" or @row.find(reel) != cell { continue }
+    width = if @row.count(other => other == reel) == 2 { "double" } else { "single" }
+    file.add("{@shape.slot_name(cell).replace(":", ",")},{width},{reel}\n")
+  }
+
+  file
+}
+
+// Follows a printed changeover, as the operator would.
+pub fn Plan.following(self, changeover: Str) -> Plan {
+  var plan = copy self, staying = @feeder_count()
+  lines = changeover.lines()
+  for line in lines[3..lines.size - 2] {
+    [step, bank, slots, feeder, reel, ..] = line.words().list() else panic("a step")
+    cell = Cell.of(
+      List.filled_by(6, at => @shape.slot_name(at)).find("{bank}:{slots.cut('-').0}") else -1
+    ) else panic("a slot")
+    if step == "off" {
+      expect plan.row[cell] == reel
+      plan = plan.without_reel_in(cell) else panic("the slot has a reel")
+      staying -= 1
+    } else {
+      plan = plan.with_reel(reel, cell, if feeder == "double" { 2 } else { 1 })
+        else panic("the feeder has no room")
+    }
+  }
+
+  expect lines.last() == "Feeders that stay: {staying}"
+  plan
 }
