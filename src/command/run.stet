@@ -6,8 +6,8 @@ import error
 import io
 import system
 import rules/floor { Change, LayoutId, LayoutRefusal }
-import rules/layout { SlotRefusal }
-import rules/slots { Feeder, Placement }
+import rules/layout { Layout, SlotRefusal }
+import rules/slots { Feeder }
 import server/wal
 import storage/input
 import storage/journal
@@ -42,10 +42,7 @@ pub fn from_command_line() -> u8 {
     return match failure {
       SlotRefusal(refusal) => report(exit_refused, messages.for_slot(refusal))
       LayoutRefusal(refusal) => report(exit_refused, messages.for_layout(refusal))
-      FileRefusal(refusal) => {
-        for line in messages.for_file(refusal) { _ = report(exit_refused, line) }
-        exit_refused
-      }
+      FileRefusal(refusal) => report_each(exit_refused, messages.for_file(refusal))
       journal.InDoubt(doubt) => report(
         exit_io_failed,
         "the change may or may not be saved, so check the sheet: {doubt.cause.operator_message()}",
@@ -62,28 +59,31 @@ pub fn from_command_line() -> u8 {
 }
 
 spec fn only_reads(command: Command) -> Bool {
-  command is :sheet(_, _) | :changeover(_, _, _) | :export(_, _) | :list
-    or (command is :load(_, _, _, flags) and flags.preview)
+  match command {
+    :load(_, _, _, flags) => flags.preview
+    else => asked_for(command) is none
+  }
 }
 
 // Whether `saved` is a record of just the change that a command stands for.
 spec fn is_asked_for(saved: [u8], command: Command) -> Bool {
   if command is :load(machine, product, _, flags) {
-    not flags.preview and is_load_of_file(saved, LayoutId { machine, product }, flags.replace)
+    not flags.preview and any input.read returned contents {
+      is_load_of(saved, contents, LayoutId { machine, product }, flags.replace)
+    }
   } else {
     asked_for(command) is some(change) and journal.is_record_of(saved, [change])
   }
 }
 
-// Whether `saved` is a record of one load, with exactly the feeders that were found in the input.
-spec fn is_load_of_file(saved: [u8], id: LayoutId, may_replace: Bool) -> Bool {
-  any input.read returned contents {
-    any spreadsheet.read(parsed, _) returned layout {
-      parsed == contents and any placements: List<Placement> {
-        layout.has_exactly(placements)
+// Whether `saved` is a record of one load, with just the feeders that were found in these contents.
+spec fn is_load_of(saved: [u8], contents: [u8], id: LayoutId, may_replace: Bool) -> Bool {
+  any spreadsheet.read(parsed, _) returned loaded {
+    parsed == contents
+      and any Layout.placements(_) returned placements {
+        loaded.has_exactly(placements)
           and journal.is_record_of(saved, [:load(id, placements, may_replace)])
       }
-    }
   }
 }
 
@@ -112,6 +112,12 @@ spec fn asked_for(command: Command) -> Change? {
 }
 
 fn carry_out(folder: Path, command: Command) {
+  claim before wal.BlockingLog.append(_, saved) { is_asked_for(saved, command) }
+  claim only_reads(command) or succeeds == journal.is_confirmed()
+  claim if fails SlotRefusal(_) | LayoutRefusal(_) | FileRefusal(_) {
+    wal.BlockingLog.append never called
+  }
+
   match command {
     :create(machine, product, create) =>
       save(folder, :create(LayoutId { machine, product }, create.banks.sizes))
@@ -169,11 +175,19 @@ fn preview(folder: Path, id: LayoutId, contents: [u8]) {
 }
 
 fn save(folder: Path, change: Change) {
+  claim before wal.BlockingLog.append(_, saved) { journal.is_record_of(saved, [change]) }
+  claim succeeds == journal.is_confirmed()
+  claim wal.BlockingLog.append.calls.size <= 1
+
   finish(journal.begin(folder, may_start: change is :create(_, _)), change)
 }
 
 // The file is checked inside the edit, so against the very layout that it replaces.
 fn load(folder: Path, id: LayoutId, contents: [u8], may_replace: Bool) {
+  claim before wal.BlockingLog.append(_, saved) { is_load_of(saved, contents, id, may_replace) }
+  claim succeeds == journal.is_confirmed()
+  claim wal.BlockingLog.append.calls.size <= 1
+
   open = journal.begin(folder, may_start: false)
   loaded = spreadsheet.read(contents, open.draft.layout(id)) catch refusal {
     open.cancel()
@@ -190,6 +204,7 @@ fn finish(take open: journal.Edit, change: Change) {
   // A change is reported as done only once it's committed, and a refused one is never committed.
   claim if succeeds { journal.Edit.commit returned _ }
   claim before journal.Edit.commit(_) { journal.Edit.apply(change: change) returned _ }
+  claim if fails SlotRefusal(_) | LayoutRefusal(_) { wal.BlockingLog.append never called }
 
   // The journal gets one record, which holds this change and no other.
   claim succeeds == journal.is_confirmed()
@@ -206,4 +221,9 @@ fn finish(take open: journal.Edit, change: Change) {
 
 fn report(exit_code: u8, message: Str) -> u8 {
   io.report(exit_code, "feeders: {system.unquoted_line(message)}")
+}
+
+fn report_each(exit_code: u8, lines: [Text]) -> u8 {
+  for line in lines { _ = report(exit_code, line) }
+  exit_code
 }

@@ -1,7 +1,9 @@
 // One layout: which feeder sits in which slots of a machine's banks.
 pub module
 
-import ./slots { Banks, Feeder, Placement, Positive, Slot, Width, covers, lies_in_a_bank, overlap }
+import ./slots {
+  Banks, Feeder, Placement, Positive, Slot, Width, covers, in_slot_order, lies_in_a_bank, overlap,
+}
 
 // Each feeder is kept under its first slot.
 pub type Layout { pub readonly banks: Banks, pub readonly feeders: Map<Slot, Feeder> }
@@ -44,7 +46,13 @@ pub fn Layout.of(banks: Banks, placements: [Placement]) -> Layout fails SlotRefu
   claim if succeeds { result.banks == banks and result.has_exactly(placements) }
 
   var layout = Layout.new(banks)
-  for placement in placements { layout.assign(placement.start, placement.feeder) }
+  for at, placement in placements {
+    invariant layout.banks == banks and layout.has_exactly(placements[..at])
+    invariant all_fit(banks, placements[..at])
+
+    layout.assign(placement.start, placement.feeder)
+  }
+
   layout
 }
 
@@ -80,6 +88,8 @@ pub spec fn Layout.has_room(self, start: Slot, width: Width, leaving: Slot?) -> 
 
 // Returns the feeders in slot order.
 pub fn Layout.placements(self) -> List<Placement> {
+  claim @has_exactly(result) and result.size == @feeders.size and in_slot_order(result)
+
   @feeders
     .map((start, feeder) => Placement { start, feeder })
     .sorted_by(placement => (placement.start.bank, placement.start.number))

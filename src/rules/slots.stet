@@ -44,6 +44,17 @@ pub spec fn lies_in_a_bank(banks: [Positive], start: Slot, width: Width) -> Bool
     and start.number + (if width is :double { 1 } else { 0 }) <= banks[start.bank - 1]
 }
 
+// Whether these go by bank and then by slot, with no slot repeated.
+pub spec fn in_slot_order(placements: [Placement]) -> Bool {
+  every at, next in placements {
+    every earlier in 0..at { comes_before(placements[earlier].start, next.start) }
+  }
+}
+
+spec fn comes_before(a: Slot, b: Slot) -> Bool {
+  a.bank < b.bank or (a.bank == b.bank and a.number < b.number)
+}
+
 pub Slot is Shown {
   fn text(self) -> Text { "{@bank}:{@number}" }
 }
