@@ -95,6 +95,13 @@ pub fn Layout.placements(self) -> List<Placement> {
     .sorted_by(placement => (placement.start.bank, placement.start.number))
 }
 
+// A layout's own feeders can always be loaded, and give that layout again.
+pub fn reloads(layout: Layout) -> Bool fails SlotRefusal {
+  claim succeeds and result
+
+  Layout.of(layout.banks, layout.placements()) == layout
+}
+
 // Returns the first slot of the feeder that takes up `slot`.
 pub fn Layout.start_of(self, slot: Slot) -> Slot? {
   claim if result is some(start) {
