@@ -11,6 +11,8 @@ mkdir "$samples"
 
 feeders() { "$program" --data "$data" "$@"; }
 
+rows() { printf '%s\n' Bank,Slot,Feeder,Reel "$@"; }
+
 # Each line does something that the rules allow today, and that a stricter rule might not.
 make_changes() {
   feeders create M1 radio --banks 8,4,1
@@ -44,6 +46,13 @@ make_changes() {
   feeders delete 8 x
   feeders delete 9 x --force                # with no need for force
   feeders create 7 x --banks 2,2            # other banks, after its last layout has gone
+
+  # Loads into an empty layout, of a layout's own export, of no feeders, and over other feeders.
+  rows 3,1,single,R1 '1,7,double,"J, 1/4"""' 1,5,double,R1 | feeders load M2 video -
+  feeders export M1 radio | feeders load M1 radio - --replace
+  rows | feeders load 7 x -
+  rows 1,1,double,gone 2,2,single,gone | feeders load 7 x - --replace
+  rows 2,1,double,U2 | feeders load 7 x - --replace
 
   feeders create 'Linie Süd 2' '基板 A' --banks 9223372036854775807
   feeders assign 'Linie Süd 2' '基板 A' 1:9223372036854775806 "$(printf '%0300d' 7)" --double

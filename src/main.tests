@@ -1145,11 +1145,14 @@ test "an earlier build's journal of no layouts is still a journal" with scenario
 // If the stamps of these records were worked out differently, their receipts would refuse them.
 const with_receipts = embed "../old_journals/42ee1f5/"
 
+// These have loads too.
+const with_loads = embed "../old_journals/b6b3fa6/"
+
 test "a journal that an earlier build wrote with a receipt opens as it was" with scenarios {
   scenarios.run(main, autostart: false, () => {
     journal = each("changes/", "checkpoint/")
     var printed = ""
-    for (path, contents) in with_receipts {
+    for (path, contents) in if each(false, true) { with_loads[..] } else { with_receipts[..] } {
       if path.strip_prefix(journal) is some(file) { write_file("data/{file}", contents) }
       if path == "printed.txt" { printed = contents.utf8_lossy() }
     }

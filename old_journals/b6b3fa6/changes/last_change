@@ -1,0 +1,1 @@
+ù¬†2±Ô€ª+

@@ -1,0 +1,1 @@
+ù¬{Æ5’ú³
