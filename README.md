@@ -36,6 +36,41 @@ folder while no command is running.
 The exit code is 0 if the command was done, 1 if the rules refused it, 2 for a malformed command
 line, and 3 if the files or the output failed.
 
+## Whole layouts
+    feeders export M2 radio > radio.csv
+    feeders load M2 radio radio.csv --preview    # what would change, after you've edited the file
+    feeders load M2 radio radio.csv --replace    # without --replace, only an empty layout is loaded
+    feeders create M2 tv --banks 8,4
+    feeders export M2 radio | feeders load M2 tv -
+    feeders move M2 tv 2:3 1:2
+    feeders changeover M2 radio tv
+
+An export has a row for each feeder, and Slot is the feeder's first:
+
+    Bank,Slot,Feeder,Reel
+    1,1,single,10k-0402
+    2,3,double,USB-C
+
+A load gives a layout exactly the file's feeders, in one change. The file is UTF-8 CSV, as a
+spreadsheet saves it. Its first row names those four columns, in any order and case. Other columns,
+empty rows and spaces around a cell's text are ignored, and a header alone means no feeders.
+
+A row is bad if one of its four cells is missing or malformed, or if `assign` would refuse it after
+the good rows above it. One bad row refuses the whole load, with exit code 1, and each gets a line:
+
+    feeders: row 4: slot 1:2 is taken by the double-width feeder with USB-C, from row 2
+
+A changeover lists the feeders that come off, and then those that go on. A note links the two steps
+of one that only moves. A preview has the same form.
+
+    Changeover from radio to tv on M2
+
+    Step  Bank  Slots  Feeder  Reel   Note
+    off   2     3-4    double  USB-C  to 1:2
+    on    1     2-3    double  USB-C  from 2:3
+
+    Feeders that stay: 1
+
 ## Damage
 A journal is three files. layouts.0 and layouts.1 hold the changes, and last_change says how far the
 finished ones go. If a bad disk or an interrupted copy has taken any of those, every command says
@@ -68,7 +103,16 @@ Of the layouts in memory, leaving look-alike names aside:
 - A copy is accepted exactly when its original exists, it goes elsewhere, the machine there has no
   layout with other banks, and it overwrites nothing or was asked to. It equals its original.
 - A layout is deleted exactly when it exists, and is empty or the deletion is forced.
+- A list of feeders is loaded exactly when its layout exists, is empty or was asked to be replaced,
+  and has room for them all. The layout then has those feeders and no other, and the same banks.
+- A layout's own list of feeders is in slot order, always fits, and gives that layout again. Writing
+  it as CSV and reading that back are only tested.
 - No change alters another layout, and one that's refused leaves every layout as it was.
+
+Of a changeover between two layouts with the same banks, before it's printed:
+- Its steps are for just the feeders that the layouts don't have in common, each in slot order.
+- Following them in order turns the first layout into the second, and never puts a feeder in a taken
+  slot. The notes, the number that stay and the printed table are only tested.
 
 Of names:
 - No change brings in a machine or product name that looks like one in use. A change that the rules
@@ -76,7 +120,9 @@ Of names:
 
 Of saving:
 - A run appends at most one record to the journal, which holds just the change that its parsed
-  command line asks for. `sheet`, `list` and a run that exits with 1 append none.
+  command line asks for. For a load, that has exactly the feeders that were found in its input.
+  Finding them is only tested.
+- `sheet`, `list`, `export`, `changeover`, a preview and a run that exits with 1 append none.
 - A change exits with 0 exactly when the journal has confirmed its record, and last_change has then
   been saved.
 - Replaying that record on the same layouts has the effect that the command had.
@@ -103,9 +149,12 @@ reported as damaged. Names and numbers are checked as they're read, from the com
 - That no command but `create` answers, or makes anything, where there's no journal.
 - That commands which run at the same time act as if they took turns.
 - That journals which an earlier build wrote open as they were. old_journals/ has the samples.
-- Reading the command line, accepting a valid command, and what the sheet and the list show. Every
-  command is compared with a plain model, across checkpoints and power cuts.
+- Reading a CSV file, which of its rows are bad, and that loading a layout's own export leaves it as
+  it was.
+- Reading the command line, accepting a valid command, and what each one prints. Every command is
+  compared with a plain model, across checkpoints and power cuts.
 
 ## The code
-src/rules has the slot rules and does no input or output, src/storage has the journal, and
-src/command has the command line and what it prints. The plain model is src/model.tests.
+src/rules has the slot rules and does no input or output, src/storage has the journal and all other
+use of files, and src/command has the command line, the CSV format and what it prints. The plain
+model is src/model.tests.
