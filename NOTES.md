@@ -1,7 +1,10 @@
 # Notes
 
 ## Open questions
-None.
+- Should a single-width feeder and the double-width one just after it be able to trade places? If
+  each started where the other did, they'd share a slot, against rule 1, so that swap is refused.
+  They'd fit if the single one went a slot further, from 1 and 2-3 to 3 and 1-2, but that isn't what
+  `swap` was asked to do. As it is, a full machine can only swap feeders of the same width.
 
 ## Rules that must always hold
 1. No slot holds parts of two feeders.
@@ -22,13 +25,21 @@ None.
 13. Loading a layout's own export leaves it exactly as it was.
 14. Following a changeover's steps in order turns the first layout into the second, and never puts a
     feeder in a taken slot.
+15. After a crash during a swap, either both feeders have traded places or neither has moved.
+16. A swap loses no reel, and leaves every other feeder where it was.
 
 ## Other rules that a user would notice
 - A machine's first layout fixes its banks, and a sister machine is one with the same banks. A
   machine that is refitted needs a new name, or its old layouts deleted.
 - One reel name may be in two feeders of a layout.
-- Either slot of a double-width feeder names it for `move` and `remove`. The slot that it moves to
-  becomes its first, and may overlap the slots that it's leaving.
+- Either slot of a double-width feeder names it for `move`, `swap` and `remove`. The slot that it
+  moves to becomes its first, and in a `move` may overlap the slots that it's leaving.
+- In a swap, each feeder keeps its reel and width, and starts where the other started. Rules 1 and 2
+  still hold, so a double-width feeder only trades with a single-width one if the slot after that
+  one is empty and in the same bank.
+- `swap` reports the first of these: a first slot that's empty or doesn't exist, the same of the
+  second, one feeder named twice, and the want of room. Two feeders with the same reel and width
+  aren't one feeder, so their swap is accepted.
 - Assigning to a slot that's taken is refused. To change a reel, remove it and assign the new one.
 - A copy keeps the product's name. A machine that has no layouts yet takes the original's banks, and
   a machine's banks are forgotten when its last layout is deleted.
