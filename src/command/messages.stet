@@ -16,6 +16,8 @@ pub fn for_slot(refusal: SlotRefusal) -> Text {
     :taken(slot, feeder) =>
       "slot {slot} is taken by the {feeder.width.name}-width feeder with {feeder.reel}"
     :empty(slot) => "slot {slot} is empty"
+    :same_feeder(feeder) => "both slots name the feeder with {feeder.reel}, so name another"
+    :would_share(slot) => "after the swap, both feeders would take up slot {slot}"
   }
 }
 

@@ -33,6 +33,8 @@ pub type SlotRefusal =
   | straddles_bank(Slot)
   | taken(Slot, Feeder)
   | empty(Slot)
+  | same_feeder(Feeder)
+  | would_share(Slot)
 
 pub fn Layout.new(take banks: Banks) -> Layout {
   claim result.banks == old banks and result.feeders.is_empty()
@@ -172,6 +174,28 @@ pub fn Layout.move(edit self, slot: Slot, to: Slot) fails SlotRefusal {
   @check_room(to, feeder.width, leaving: start)
   _ = @feeders.swap_remove(start)
   @feeders[to] = feeder
+}
+
+// Has the feeders that take up these two slots each start where the other one did.
+pub fn Layout.swap(edit self, first: Slot, second: Slot) fails SlotRefusal {
+  a = @find(first)
+  b = @find(second)
+  if a == b { fail SlotRefusal.same_feeder(@feeders[a]) }
+  @check_takes_place(a, b)
+  @check_takes_place(b, a)
+  @feeders[a] = replace(edit @feeders[b], @feeders[a])
+}
+
+// Refuses a swap unless the feeder that starts at `from` would fit in place of the one at `to`.
+fn Layout.check_takes_place(self, from: Slot, to: Slot) {
+  width = @feeders[from].width
+
+  // A double-width feeder can't reach back into its old first slot, since the other one goes there.
+  if width is :double and from.bank == to.bank and from.number - 1 == to.number {
+    fail SlotRefusal.would_share(from)
+  }
+
+  @check_room(to, width, leaving: to)
 }
 
 fn Layout.find(self, slot: Slot) -> Slot {
