@@ -89,6 +89,9 @@ test "a malformed command line exits with 2" with scenarios {
       "assign M1 radio 4 X",
       "assign M1 radio 1:0 X",
       "assign M1 radio 1:4 'X\nY'",
+      "swap M1 radio 1:1",
+      "swap M1 radio 1 1:2",
+      "swap M1 radio 1:1 1:0",
     ] {
       expect run_command(arguments).exit_code == 2
     }
@@ -483,6 +486,73 @@ test "a preview prints what a load would change, and saves nothing" with scenari
     expect run_command("load M1 radio swap.csv --preview {flags}") == CommandResult { stdout }
     expect files_in("data") == found
     expect run_command("export M1 radio").stdout == loaded_export
+  })
+}
+
+// Runs a test's commands where M1 has a radio layout in which just 1:6 and 1:7 are empty.
+fn with_crowded_radio(scene: fn()) {
+  scenarios.run(main, autostart: false, () => {
+    starts_journal("create M1 radio --banks 8,4")
+    input = header
+      + "1,1,single,10k\n1,2,single,LED-red\n1,3,double,USB-C\n1,5,single,100n\n1,8,single,1uF\n"
+      + "2,1,double,HDMI\n2,3,double,SD\n"
+    expect run_command("load M1 radio -", input) == CommandResult {}
+    scene()
+  })
+}
+
+test "feeders are swapped by either of their slots, within a bank or across two" with scenarios {
+  with_crowded_radio(() => {
+    succeeds("swap M1 radio 1:1 1:2")
+    succeeds("swap M1 radio 2:4 1:3")
+    succeeds("swap M1 radio 1:5 2:2")
+    is_refused("swap M1 radio 1:1 1:7", "slot 1:7 is empty")
+    is_refused("swap M1 radio 1:3 1:4", "both slots name the feeder with SD, so name another")
+    stdout = """
+      Setup sheet for radio on M1
+
+      Bank  Slots  Feeder  Reel
+      1     1      single  LED-red
+      1     2      single  10k
+      1     3-4    double  SD
+      1     5-6    double  HDMI
+      1     7      empty
+      1     8      single  1uF
+      2     1      single  100n
+      2     2      empty
+      2     3-4    double  USB-C
+
+      """
+    expect run_command("sheet M1 radio") == CommandResult { stdout }
+  })
+}
+
+test "a refused swap names the first slot that's at fault, and saves nothing" with scenarios {
+  with_crowded_radio(() => {
+    found = files_in("data")
+    is_refused("swap M1 radio 1:7 1:1", "slot 1:7 is empty")
+    is_refused("swap M1 radio 1:7 1:6", "slot 1:7 is empty")
+    is_refused("swap M1 radio 1:7 1:7", "slot 1:7 is empty")
+    is_refused("swap M1 radio 1:7 1:9", "slot 1:7 is empty")
+    is_refused("swap M1 radio 1:9 1:7", "there's no slot 1:9: bank 1 has 8 slots")
+    is_refused("swap M1 radio 1:1 3:1", "there's no slot 3:1: the machine has 2 banks")
+    is_refused("swap M1 radio 1:1 1:1", "both slots name the feeder with 10k, so name another")
+    is_refused("swap M1 tv 1:1 1:2", "M1 has no layout for tv")
+    expect files_in("data") == found
+  })
+}
+
+test "a swap that leaves a double-width feeder no room says why, in either order" with scenarios {
+  with_crowded_radio(() => {
+    (single, message) = each(
+      ("1:1", "slot 1:2 is taken by the single-width feeder with LED-red"),
+      ("1:2", "after the swap, both feeders would take up slot 1:3"),
+      ("1:8", "a double-width feeder can't start at 1:8, the last slot of its bank"),
+    )
+    found = files_in("data")
+    is_refused("swap M1 radio {single} 1:4", message)
+    is_refused("swap M1 radio 1:3 {single}", message)
+    expect files_in("data") == found
   })
 }
 

@@ -105,3 +105,4 @@ fi
 
 expect_exit 0 "$PROGRAM" --help
 expect_text out usage
+expect_text out 'swap MACHINE PRODUCT SLOT1 SLOT2'

@@ -18,6 +18,8 @@ pub type Command =
   | assign(machine: Name, product: Name, slot: Slot, reel: NewName, Assign)
   // move the feeder in FROM, to start at TO
   | move(machine: Name, product: Name, from: Slot, to: Slot)
+  // have the feeders in two slots trade places
+  | swap(machine: Name, product: Name, slot1: Slot, slot2: Slot)
   // take a feeder out
   | remove(machine: Name, product: Name, slot: Slot)
   // copy a layout to a sister machine

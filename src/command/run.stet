@@ -99,6 +99,8 @@ spec fn asked_for(command: Command) -> Change? {
     )
     :move(machine, product, from, to) =>
       :move(id: LayoutId { machine, product }, slot: from, to: to)
+    :swap(machine, product, first, second) =>
+      :swap(id: LayoutId { machine, product }, first: first, second: second)
     :remove(machine, product, slot) => :remove(id: LayoutId { machine, product }, slot: slot)
     :copy_to(machine, product, sister, flags) => :copy_to(
       id: LayoutId { machine: sister, product },
@@ -127,6 +129,8 @@ fn carry_out(folder: Path, command: Command) {
     }
     :move(machine, product, from, to) =>
       save(folder, :move(LayoutId { machine, product }, from, to))
+    :swap(machine, product, first, second) =>
+      save(folder, :swap(LayoutId { machine, product }, first, second))
     :remove(machine, product, slot) => save(folder, :remove(LayoutId { machine, product }, slot))
     :copy_to(machine, product, sister, copy_to) => {
       original = LayoutId { machine, product }

@@ -23,6 +23,7 @@ pub type Change =
   | copy_to(id: LayoutId, original: LayoutId, may_replace: Bool)
   | delete(id: LayoutId, may_have_feeders: Bool)
   | load(id: LayoutId, placements: List<Placement>, may_replace: Bool)
+  | swap(id: LayoutId, first: Slot, second: Slot)
 
 pub type LayoutRefusal =
   | no_such_layout(LayoutId)
@@ -38,7 +39,7 @@ pub type LayoutRefusal =
 pub spec fn Change.target(self) -> LayoutId {
   match self {
     :create(id, _) | :assign(id, _, _) | :move(id, _, _) | :remove(id, _) => id
-    :copy_to(id, _, _) | :delete(id, _) | :load(id, _, _) => id
+    :copy_to(id, _, _) | :delete(id, _) | :load(id, _, _) | :swap(id, _, _) => id
   }
 }
 
@@ -87,6 +88,7 @@ pub fn Floor.apply(edit self, change: Change) fails LayoutRefusal | SlotRefusal 
     :copy_to(id, original, may_replace) => @copy_layout(original, id, may_replace)
     :delete(id, may_have_feeders) => @delete(id, may_have_feeders)
     :load(id, placements, may_replace) => @load(id, placements, may_replace)
+    :swap(id, first, second) => @layout_to_edit(id).swap(first, second)
   }
 }
 
@@ -128,6 +130,11 @@ pub spec fn is_allowed(change: Change, floor: Floor) -> Bool {
     :load(_, placements, may_replace) => target is some(layout)
       and (layout.feeders.is_empty() or may_replace)
       and all_fit(layout.banks, placements)
+    :swap(_, first, second) => target is some(layout) and any a, one in layout.feeders {
+      covers(a, one.width, first) and any b, other in layout.feeders {
+        covers(b, other.width, second) and layout.may_trade(a, b)
+      }
+    }
   }
 }
 
@@ -180,6 +187,15 @@ spec fn is_as_asked(change: Change, before: Floor, after: Floor) -> Bool {
       and left is some(now)
       and now.banks == was.banks
       and now.has_exactly(placements)
+    :swap(_, first, second) => found is some(was)
+      and left is some(now)
+      and every a, one in was.feeders {
+        every b, other in was.feeders {
+          if covers(a, one.width, first) and covers(b, other.width, second) {
+            now.is_traded(was, a, b)
+          }
+        }
+      }
   }
 }
 

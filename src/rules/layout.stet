@@ -88,6 +88,30 @@ pub spec fn Layout.has_room(self, start: Slot, width: Width, leaving: Slot?) -> 
   }
 }
 
+// Whether two different feeders start at these slots, and each could start at the other's: it would
+// lie in a bank, and share no slot with the other or with a feeder that stays.
+pub spec fn Layout.may_trade(self, a: Slot, b: Slot) -> Bool {
+  a != b
+    and @feeders.get(a) is some(one)
+    and @feeders.get(b) is some(other)
+    and lies_in_a_bank(@banks, b, one.width)
+    and lies_in_a_bank(@banks, a, other.width)
+    and not overlap(b, one.width, a, other.width)
+    and every start, feeder in @feeders {
+      start == a
+        or start == b
+        or not (overlap(b, one.width, start, feeder.width)
+          or overlap(a, other.width, start, feeder.width))
+    }
+}
+
+// Whether the layout differs from `was` only in that the feeders at two slots have traded places.
+pub spec fn Layout.is_traded(self, was: Layout, a: Slot, b: Slot) -> Bool {
+  @banks == was.banks and every slot: Slot {
+    @feeders.get(slot) == was.feeders.get(if slot == a { b } else if slot == b { a } else { slot })
+  }
+}
+
 // Returns the feeders in slot order.
 pub fn Layout.placements(self) -> List<Placement> {
   claim @has_exactly(result) and result.size == @feeders.size and in_slot_order(result)
