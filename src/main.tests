@@ -561,10 +561,24 @@ table Write | arguments: Str {
   create    | "create M2 radio --banks 4,4"
   assign    | "assign M1 radio 2:1 U1 --double"
   move      | "move M1 radio 1:2 2:2"
+  swap      | "swap M1 radio 1:1 2:4"
   remove    | "remove M1 radio 1:3"
   copy_to   | "copy M1 radio M2"
   delete    | "delete M1 radio --force"
   load      | "load M1 radio revision.csv --replace"
+}
+
+// As `with_radio`, and with a third feeder, so that every Write is accepted.
+fn with_three_feeders(scene: fn()) {
+  with_radio(() => {
+    succeeds("assign M1 radio 2:4 U2")
+    scene()
+  })
+}
+
+// The tests below would still pass if one of them had nothing to save.
+test "each of those changes is accepted" with scenarios {
+  with_three_feeders(() => succeeds(each(Write.all).arguments))
 }
 
 const reads: List<Text> = ["list", "sheet M1 radio", "sheet M2 radio"]
@@ -611,12 +625,13 @@ test "where there's no journal, only create makes anything or answers" with scen
 
 // Tries a kill, a power cut and a failing disk at each of a change's file operations.
 fn is_all_or_nothing(write: Write) {
-  with_radio(() => check_all_or_nothing(write.arguments, reads: reads))
+  with_three_feeders(() => check_all_or_nothing(write.arguments, reads: reads))
 }
 
 test "whatever fails, create is all or nothing" with scenarios { is_all_or_nothing(:create) }
 test "whatever fails, assign is all or nothing" with scenarios { is_all_or_nothing(:assign) }
 test "whatever fails, move is all or nothing" with scenarios { is_all_or_nothing(:move) }
+test "whatever fails, swap is all or nothing" with scenarios { is_all_or_nothing(:swap) }
 test "whatever fails, remove is all or nothing" with scenarios { is_all_or_nothing(:remove) }
 test "whatever fails, copy is all or nothing" with scenarios { is_all_or_nothing(:copy_to) }
 test "whatever fails, delete is all or nothing" with scenarios { is_all_or_nothing(:delete) }
@@ -639,6 +654,14 @@ test "a load doesn't replace unasked a feeder that's put in at the same time" wi
     load = "load M2 radio revision.csv"
     other = each("assign M2 radio 2:4 U1", "load M2 radio other.csv")
     check_concurrent(load, other, reads: reads)
+  })
+}
+
+test "a swap takes turns with a change to its feeders, or to the slot that it needs"
+    with scenarios {
+  with_crowded_radio(() => {
+    other = each("assign M1 radio 1:6 U1", "remove M1 radio 2:1", "swap M1 radio 1:5 1:1")
+    check_concurrent("swap M1 radio 1:5 2:2", other, reads: reads)
   })
 }
 
@@ -754,12 +777,12 @@ test "a checkpoint of no layouts brings none back" with scenarios {
 test "two changes at once act as if one ran after the other" (first: Write, second: Write)
     with scenarios {
   set_time_limit(240s)
-  with_radio(() => check_concurrent(first.arguments, second.arguments, reads: reads))
+  with_three_feeders(() => check_concurrent(first.arguments, second.arguments, reads: reads))
 }
 
 test "a sheet that's printed during a change shows all of it or none" (write: Write)
     with scenarios {
-  with_radio(() => {
+  with_three_feeders(() => {
     if each(false, true) {
       check_concurrent(write.arguments, "sheet M1 radio", reads: reads)
     } else {
@@ -1065,14 +1088,24 @@ test "whatever a command says of a change in doubt holds after a power cut, unle
     // With this name each record reaches a new block, which a failed sync loses for good.
     product = "x".repeat(4096)
     starts_journal("create M1 {product} --banks 4,4")
-    succeeds("assign M1 {product} 1:2 J4 --double")
+    write = each(Write.all)
+    if write is :swap {
+      input = header + "1,1,single,R1\n2,4,single,U2\n"
+      expect run_command("load M1 {product} -", input) == CommandResult {}
+    } else {
+      succeeds("assign M1 {product} 1:2 J4 --double")
+    }
+
     write_revision()
-    change = each(Write.all).arguments.replace("radio", product)
+    change = write.arguments.replace("radio", product)
     _ = run_on_dying_disk(change, each(0..16))
 
     has_room = each(false, true)
     if not has_room { set_free_bytes(0) }
-    question = each("sheet M1 {product}", "list", change)
+
+    // A swap that's repeated undoes itself, so only reading the layout shows whether it was there.
+    recheck = if write is :swap { "export M1 {product}" } else { copy change }
+    question = each("sheet M1 {product}", "list", recheck)
     answer = run_command(question)
     if has_room {
       expect answer.exit_code != 3 and not warns_of_power_cut(answer)
