@@ -1351,7 +1351,7 @@ fn draw_event(edit rng: random.Rng) -> Event {
   cell = rng.below(6)
   flag = rng.below(2) == 0
   slip = if rng.below(4) == 0 { Slip.all[rng.below(3)] } else { Slip.in_neither }
-  match rng.below(28) {
+  match rng.below(36) {
     0..=6 => :command(:assign(key, cell, flag))
     7..=11 => :command(:move(key, cell, rng.below(6)))
     12..=13 => :command(:remove(key, cell))
@@ -1366,7 +1366,8 @@ fn draw_event(edit rng: random.Rng) -> Event {
 
       :command(:load(key, rows, flag))
     }
-    26 => :checkpoint
+    26..=33 => :command(:swap(key, cell, rng.below(6)))
+    34 => :checkpoint
     else => :power_cut
   }
 }
@@ -1374,8 +1375,32 @@ fn draw_event(edit rng: random.Rng) -> Event {
 test "so do long runs, in which every command is both accepted and refused" with scenarios {
   run_as_written()
   var rng = random.new(each(1, 2, 3, 4))
-  outcomes = compare_with_model(List.filled_by(400, _ => draw_event(edit rng)))
-  for name in ["create", "assign", "move", "remove", "copy", "delete", "load"] {
+  outcomes = compare_with_model(List.filled_by(520, _ => draw_event(edit rng)))
+  for name in ["create", "assign", "move", "swap", "remove", "copy", "delete", "load"] {
     expect outcomes.has("{name} 0") and outcomes.has("{name} 1")
   }
+}
+
+// Those runs seldom have two feeders to swap, so this tries each pair of slots in several layouts.
+test "so does every swap in a layout that's nearly full" with scenarios {
+  run_as_written()
+  key = Key { machine: :m1, product: :radio }
+  var rows = List<FileRow>()
+  for bank in 0..2 {
+    // Each letter is a cell: s for a single-width feeder, d for a double-width one's first.
+    for at, letter in each("sd-", "d-s", "ss-", "-d-").bytes {
+      if letter != '-' {
+        rows.push(FileRow { cell: 3 * bank + at, is_double: letter == 'd' })
+      }
+    }
+  }
+
+  var events = List<Event>()
+  for a in 0..6 {
+    for b in 0..6 {
+      events += [:command(:load(key, rows, true)), :command(:swap(key, a, b))]
+    }
+  }
+
+  expect compare_with_model(events) == Set.of(["load 0", "swap 0", "swap 1"])
 }

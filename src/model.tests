@@ -19,6 +19,7 @@ pub type Step =
   | create(Key, Shape, Slip)
   | assign(Key, Cell, is_double: Bool)
   | move(Key, from: Cell, to: Cell)
+  | swap(Key, Cell, Cell)
   | remove(Key, Cell)
   | copy_to(Key, sister: Machine, replace: Bool, slips: Bool)
   | delete(Key, force: Bool)
@@ -64,6 +65,7 @@ pub fn Model.arguments(self, step: Step, reel: Str) -> Text {
     :assign(key, cell, is_double) =>
       "assign {@words(key)} {@slot_name(key, cell)} {reel} {flag("--double", is_double)}"
     :move(key, from, to) => "move {@words(key)} {@slot_name(key, from)} {@slot_name(key, to)}"
+    :swap(key, a, b) => "swap {@words(key)} {@slot_name(key, a)} {@slot_name(key, b)}"
     :remove(key, cell) => "remove {@words(key)} {@slot_name(key, cell)}"
     :copy_to(key, sister, replace, slips) =>
       "copy {@words(key)} {@spelled(sister.name, slips)} {flag("--replace", replace)}"
@@ -129,6 +131,7 @@ pub fn Model.after(self, step: Step, reel: Str) -> Model? {
       rest = try plan.without_reel_in(from)
       @with_plan(key, try rest.with_reel(moved, to, plan.row.count(other => other == moved)))
     }
+    :swap(key, a, b) => @with_plan(key, try (try @plans.get(key)).swapped(a, b))
     :remove(key, cell) => @with_plan(key, try (try @plans.get(key)).without_reel_in(cell))
     :copy_to(key, sister, replace, slips) => {
       if sister == key.machine { return none }
@@ -188,6 +191,17 @@ fn Plan.with_reel(self, reel: Str, first: Cell, width: Int) -> Plan? {
 fn Plan.without_reel_in(self, cell: Cell) -> Plan? {
   if @row[cell] == "" { return none }
   Plan { shape: @shape, row: @row.map(reel => if reel == @row[cell] { "" } else { reel }) }
+}
+
+// Takes both feeders off, and puts each back where the other one started.
+fn Plan.swapped(self, a: Cell, b: Cell) -> Plan? {
+  var plan = try (try @without_reel_in(a)).without_reel_in(b)
+  for (reel, other) in [(@row[a], @row[b]), (@row[b], @row[a])] {
+    start = Cell.of(@row.find(other) else -1) else panic("the reel is in the row")
+    plan = try plan.with_reel(reel, start, @row.count(held => held == reel))
+  }
+
+  plan
 }
 
 fn Plan.feeder_count(self) -> Int { Set.of(@row.filter(reel => reel != "")).size }
