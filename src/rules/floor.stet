@@ -65,6 +65,9 @@ pub fn Floor.apply(edit self, change: Change) fails LayoutRefusal | SlotRefusal 
   claim if change is :move(id, slot, _) { keeps_feeders(old self, self, id, slot) }
   claim if change is :remove(id, slot) { keeps_feeders(old self, self, id, slot) }
 
+  // A swap loses no reel, and moves none but the two that it names.
+  claim if change is :swap(id, first, second) { keeps_reels(old self, self, id, first, second) }
+
   // No layout is overwritten unless that was asked for, and none with feeders is lost but by force.
   claim if change is :create(_, _) | :copy_to(_, _, false) {
     every id, layout in old @layouts { identical(@layouts.get(id), layout) }
@@ -215,6 +218,20 @@ spec fn keeps_feeders(was: Floor, now: Floor, id: LayoutId, slot: Slot?) -> Bool
   every start, feeder in before.feeders {
     after.feeders.get(start) == feeder
       or (slot is some(named) and covers(start, feeder.width, named))
+  }
+}
+
+// Whether a layout has as many feeders as it had, and each is still in its place, or else took up
+// one of these two slots and is somewhere in the layout.
+spec fn keeps_reels(was: Floor, now: Floor, id: LayoutId, first: Slot, second: Slot) -> Bool {
+  before = was.layouts.get(id) else return true
+  after = now.layouts.get(id) else return false
+  after.feeders.size == before.feeders.size and every start, feeder in before.feeders {
+    if covers(start, feeder.width, first) or covers(start, feeder.width, second) {
+      any _, kept in after.feeders { kept == feeder }
+    } else {
+      after.feeders.get(start) == feeder
+    }
   }
 }
 

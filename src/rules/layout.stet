@@ -202,6 +202,19 @@ pub fn Layout.move(edit self, slot: Slot, to: Slot) fails SlotRefusal {
 
 // Has the feeders that take up these two slots each start where the other one did.
 pub fn Layout.swap(edit self, first: Slot, second: Slot) fails SlotRefusal {
+  claim succeeds
+    == ((old self).start_of(first) is some(a)
+      and (old self).start_of(second) is some(b)
+      and (old self).may_trade(a, b))
+  claim if fails { identical(self, old self) }
+  claim if succeeds
+      and (old self).start_of(first) is some(a)
+      and (old self).start_of(second) is some(b) {
+    @is_traded(old self, a, b)
+  }
+
+  claim @banks == old @banks and @feeders.size == (old @feeders).size
+
   a = @find(first)
   b = @find(second)
   if a == b { fail SlotRefusal.same_feeder(@feeders[a]) }
