@@ -54,6 +54,11 @@ make_changes() {
   rows 1,1,double,gone 2,2,single,gone | feeders load 7 x - --replace
   rows 2,1,double,U2 | feeders load 7 x - --replace
 
+  feeders swap M1 radio 3:1 1:1             # between banks
+  feeders swap M1 radio 1:3 1:5             # neighbors, by their second slots
+  feeders swap M1 radio 2:4 3:1             # with the same reel and width
+  feeders swap M2 radio 1:2 2:1             # of different widths
+
   feeders create 'Linie Süd 2' '基板 A' --banks 9223372036854775807
   feeders assign 'Linie Süd 2' '基板 A' 1:9223372036854775806 "$(printf '%0300d' 7)" --double
 }

@@ -1251,11 +1251,14 @@ const with_receipts = embed "../old_journals/42ee1f5/"
 // These have loads too.
 const with_loads = embed "../old_journals/b6b3fa6/"
 
+// And these have swaps.
+const with_swaps = embed "../old_journals/1ef4d4e/"
+
 test "a journal that an earlier build wrote with a receipt opens as it was" with scenarios {
   scenarios.run(main, autostart: false, () => {
     journal = each("changes/", "checkpoint/")
     var printed = ""
-    for (path, contents) in if each(false, true) { with_loads[..] } else { with_receipts[..] } {
+    for (path, contents) in each(with_receipts[..], with_loads[..], with_swaps[..]) {
       if path.strip_prefix(journal) is some(file) { write_file("data/{file}", contents) }
       if path == "printed.txt" { printed = contents.utf8_lossy() }
     }

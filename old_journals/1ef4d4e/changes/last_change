@@ -1,0 +1,1 @@
+ù¬ž%ÈÃDÙ

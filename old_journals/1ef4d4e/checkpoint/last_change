@@ -1,0 +1,1 @@
+ש¬רץ¢װ¡״
