@@ -19,5 +19,7 @@ diff original copied
 "$PROGRAM" remove M400 radio 1:1
 "$PROGRAM" move M400 radio 4:89 1:1
 "$PROGRAM" sheet M400 radio | grep -q '^1  *1-2  *double  wide-4-88$'
+"$PROGRAM" swap M400 radio 1:2 3:4
+"$PROGRAM" sheet M400 radio | grep -q '^3  *4-5  *double  wide-4-88$'
 "$PROGRAM" delete M400 radio --force
 test "$("$PROGRAM" list | grep -c ' 240$')" = 399
