@@ -34,9 +34,6 @@
 - One reel name may be in two feeders of a layout.
 - Either slot of a double-width feeder names it for `move`, `swap` and `remove`. The slot that it
   moves to becomes its first, and in a `move` may overlap the slots that it's leaving.
-- In a swap, each feeder keeps its reel and width, and starts where the other started. Rules 1 and 2
-  still hold, so a double-width feeder only trades with a single-width one if the slot after that
-  one is empty and in the same bank.
 - `swap` reports the first of these: a first slot that's empty or doesn't exist, the same of the
   second, one feeder named twice, and the want of room. Two feeders with the same reel and width
   aren't one feeder, so their swap is accepted.
@@ -54,8 +51,7 @@
   message gives the spelling in use. A spelling is free once its last layout is deleted.
 - Names are looked up exactly, and reel names aren't compared. An old journal that has both M1 and
   m1 keeps both, and both can be used, also as a copy's destination.
-- `export` quotes a cell only if it holds a comma or a quote, and alters no name. So a spreadsheet
-  may take a reel such as =A1 for a formula, or 0402 for a number, unless it's opened as text.
+- `export` quotes a cell only if it holds a comma or a quote.
 - A loaded file's first row is its header, even if it's blank. Only the four columns can't be
   repeated. Cells in other columns, or past the header's end, are ignored, but a row that has only
   such cells isn't empty, and is bad.

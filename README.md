@@ -7,9 +7,10 @@ leaves a half-edited layout.
 Build it with `stet build -o tmp/feeders`, and put that file on your PATH.
 
     feeders create M1 radio --banks 8,4      # M1 has a bank of 8 slots and a bank of 4
-    feeders assign M1 radio 1:1 10k-0402     # a slot is BANK:SLOT, both counted from 1
+    feeders assign M1 radio 1:1 LED-red      # a slot is BANK:SLOT, both counted from 1
     feeders assign M1 radio 1:2 USB-C --double
-    feeders assign M1 radio 1:8 LED-red
+    feeders assign M1 radio 1:8 10k-0402
+    feeders swap M1 radio 1:1 1:8            # the two feeders trade places, in one change
     feeders move M1 radio 1:2 2:3
     feeders remove M1 radio 1:8
     feeders copy M1 radio M2                 # --replace overwrites a layout that M2 already has
@@ -26,6 +27,10 @@ The last of those prints:
     1     2-8    empty
     2     1-2    empty
     2     3-4    double  USB-C
+
+In a swap, each feeder starts where the other one started. So a double-width feeder only trades with
+a single-width one if the slot after that one is empty and in the same bank. A swap that's repeated
+undoes itself, so after a crash, check the sheet before you run it again.
 
 A new machine or product is refused if it looks like one in use, as m2 looks like M2.
 
@@ -50,6 +55,9 @@ An export has a row for each feeder, and Slot is the feeder's first:
     Bank,Slot,Feeder,Reel
     1,1,single,10k-0402
     2,3,double,USB-C
+
+An export alters no name, but a spreadsheet may. Open the Reel column as text, or the reel 0402 can
+come back as 402, and =A1 be taken for a formula.
 
 A load gives a layout exactly the file's feeders, in one change. The file is UTF-8 CSV, as a
 spreadsheet saves it. Its first row names those four columns, in any order and case. Other columns,
@@ -98,6 +106,9 @@ Of the layouts in memory, leaving look-alike names aside:
 - A reel is assigned exactly when its layout exists and its feeder has room. A feeder is removed
   exactly when the slot has one, and moved exactly when it also has room where it's going.
 - Each of those does just what was asked. No other feeder is moved, added or lost.
+- A swap is accepted exactly when its layout exists, its slots name two different feeders, and each
+  would have room where the other starts. They then have traded places, with their reels and widths.
+  No reel is lost, and every other feeder is where it was.
 - A layout is created exactly when it's new and its machine has no layout with other banks. It's
   empty, and has the banks that were asked for. So all of a machine's layouts have the same banks.
 - A copy is accepted exactly when its original exists, it goes elsewhere, the machine there has no
