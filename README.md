@@ -101,7 +101,7 @@ These losses can't be noticed:
   backup is restored. The same goes for a whole folder that's replaced by another journal's.
 
 ## What's proved
-Of the layouts in memory, leaving look-alike names aside:
+Of the layouts in memory, before they're saved or printed:
 - No slot of a layout holds parts of two feeders, and every feeder lies wholly in one bank.
 - A reel is assigned exactly when its layout exists and its feeder has room. A feeder is removed
   exactly when the slot has one, and moved exactly when it also has room where it's going.
@@ -119,17 +119,16 @@ Of the layouts in memory, leaving look-alike names aside:
 - A layout's own list of feeders is in slot order, always fits, and gives that layout again. Writing
   it as CSV and reading that back are only tested.
 - No change alters another layout, and one that's refused leaves every layout as it was.
+- No change brings in a machine or product name that looks like one in use. That's the one exception
+  to "exactly when" above. Which names look alike is only tested.
 
 Of a changeover between two layouts with the same banks, before it's printed:
 - Its steps are for just the feeders that the layouts don't have in common, each in slot order.
 - Following them in order turns the first layout into the second, and never puts a feeder in a taken
   slot. The notes, the number that stay and the printed table are only tested.
 
-Of names:
-- No change brings in a machine or product name that looks like one in use. A change that the rules
-  above accept is refused for that and nothing else. Which names look alike is only tested.
-
-Of saving:
+Of saving, where a record is one entry in the journal, and a checkpoint is a snapshot of all the
+layouts that takes the place of the records before it:
 - A run appends at most one record to the journal, which holds just the change that its parsed
   command line asks for. For a load, that has exactly the feeders that were found in its input.
   Finding them is only tested.
@@ -140,9 +139,10 @@ Of saving:
 - Replaying the records that are made for a checkpoint gives back every layout, and no other. A
   checkpoint is only made after the change has been journaled.
 
-The proofs of saving are about records, and not about the files. They don't say that a valid command
-gets as far as being saved, that a checkpoint's records are all handed to the journal, or that a run
-starts from the layouts that were saved. Those are only tested.
+The proofs of saving are about records, and not about the files. So it's only tested that a valid
+command gets as far as being saved, that a checkpoint is written in full, and that the next command
+finds what was saved. Nor is it proved that last_change agrees with the journal. If it doesn't, the
+journal is refused as damaged, even after a change that exited with 0. REVIEWS.md has such a case.
 
 ## What's checked at run time
 Saved changes are replayed through the rules on every run, so a journal that breaks them is
@@ -155,7 +155,8 @@ reported as damaged. Names and numbers are checked as they're read, from the com
 - That after exit code 3 a change wasn't made, unless the message says that it may have been.
 - That what a sheet, a list or a refusal says still holds after a power cut, unless it warns.
 - That a journal with one file cut short, overwritten or removed shows every finished change, or is
-  refused and left as it is. Damage is tried at each byte, and with older and foreign files.
+  refused and left as it is. Damage is tried at each byte, and with older and foreign files, but
+  only on a journal that has a last_change.
 - That a crash or a power cut alone never gets a journal refused, in the simulations above.
 - That no command but `create` answers, or makes anything, where there's no journal.
 - That commands which run at the same time act as if they took turns.
