@@ -87,3 +87,85 @@ These may be deliberate, or are gaps that README.md or NOTES.md names. Each was 
   Braille cell (U+2800), which shows as nothing.
 - **A single-width feeder can't be swapped with the double-width one just after it.** That's the
   open question in NOTES.md. The refusal is clear, and changes nothing.
+
+## 2027-01-07, a second look, of 0f72d6e
+
+The code is the same as in the review above, so what that one found still stands.
+
+### What was tried
+All of it was run on the built program.
+- About 88,000 loads and exports, in chains of 60, four in five with faults: up to three kills or
+  disk errors at a time, passing or lasting, or a real limit on file size or open files. So faults
+  also fell on checkpoints, on the recovery from earlier faults, and on earlier builds' journals. No
+  change was half made, lost or wrongly reported, and no journal was refused as damaged.
+- The folder replaced, or its link turned elsewhere, while a command runs or waits for its turn.
+  Also linked files, files of another owner, and other files with the journal's names.
+- Every Unicode character as a reel's name and inside one, through `load`, `export` and `sheet`, and
+  3,874 pairs of letters in another case or form as machine names.
+- Names that look like options, repeated options, odd paths, and malformed rows that span lines.
+- Signals and a terminal's hang-up halfway through a load's input, and slow readers of a long export
+  and of 200,000 bad rows.
+- A 1.2 GB checkpoint, and an earlier build and this one on the same journal.
+
+A real power cut, a really full disk, a network share and a second account weren't tried.
+
+### Bugs
+**1. If a backup is put in place while a change is running, the change exits with 0 and the backup
+is then refused as damaged.** strace only makes one sync slow here, as a busy disk would:
+
+    feeders create M1 radio --banks 8
+    cp -r data backup
+    feeders assign M1 radio 1:1 A
+    strace -o /dev/null -e inject=fsync:delay_enter=1s:when=1 feeders assign M1 radio 1:2 B &
+    sleep 0.5; mv data aside; mv backup data
+    wait $!                           # exits with 0
+    feeders sheet M1 radio
+
+The backup was whole, so it should open, with B or without it. The `assign` should either be saved in
+one of the two journals and leave both usable, or exit with 3, as it does when the folder is replaced
+a moment later. README.md says to put the folder aside and restore a backup, and only asks that no
+command be running while a backup is made.
+
+Instead `sheet` exits with 3: "the journal is damaged, and finished changes are missing from data.
+Restore a backup". None is missing: once last_change is deleted, data opens and has B. With
+`fdatasync:delay_exit=1s:when=1`, B is saved in aside, and data is refused in the same way.
+
+It happens without strace too, and when data is a link that's turned to the backup. Of 3,000 tries
+with the folder replaced in the command's first 5 ms, 392 ended this way. So it takes bad luck on a
+fast disk, and no layout is lost. Unlike bug 1 above, it needs no lost or deleted file.
+
+**2. A carriage return inside quotes doesn't make a row bad, though NOTES.md says that it does.**
+
+    feeders create M1 radio --banks 4
+    printf 'Bank,Slot,Feeder,Reel,Note\n1,1,single,A,"a\rb"\n' | feeders load M1 radio -
+
+By NOTES.md, "a carriage return that ends no line makes a row bad in whichever column it is", so
+this should exit with 1. It loads A, with exit code 0. That's correct CSV and does no harm, so it may
+be the note that's wrong.
+
+### For the owner to decide
+These may be deliberate, or are gaps that README.md or NOTES.md names. Each was seen, and could hurt.
+- **Loading an edited export takes back a colleague's change.** Export a layout, let someone assign
+  a reel, and then load the edited file with `--replace`. That reel is gone, with exit code 0 and
+  nothing printed. An edited export of a layout with feeders always needs `--replace`, so the flag
+  is no warning. Should a load say what it took off?
+- **One computer with an earlier build can lock out all the others.** NOTES.md says that going back
+  isn't supported, but nothing stops it. The build of 649f48f took changes to a journal that this
+  build had started, and this build still opened it until the 382nd. It then said that finished
+  changes are missing and to restore a backup, while the earlier build still listed the layout.
+- **`--banks 8 --banks 4` makes a machine with one bank, of 4 slots.** It exits with 0, and the
+  machine's banks are then fixed. Someone who gives the option once for each bank isn't told.
+- **An old name with an invisible character gets a twin.** In old_journals/73a5e8a, `list` shows
+  what reads as M1 and radio, but `sheet M1 radio` says that there's no such layout. `create M1 radio
+  --banks 8` is then accepted, so two layouts read the same, and the one that can be typed is empty.
+  The old machine can't be given another product, or be a copy's destination.
+- **An administrator's change to an earlier build's journal leaves a file that its owner can't
+  read.** With the folder and its log files owned by another account, a `create` by root made a
+  last_change of root's, with mode 600. Every command reads that file, though the owner's next
+  command wasn't tried. A journal that already had a last_change kept its owner.
+- **`copy` takes a product's name for a new machine.** With radio and tv on M1, `copy M1 radio tv`
+  exits with 0, prints nothing and makes a machine called tv. `changeover` takes those same words to
+  mean two products. Should a copy say when it brings in a machine?
+- **One stalled command holds up every sheet.** NOTES.md says that there's no time limit. After 10 s
+  the waiting command says to "end the run that has it", without saying which, and goes on about
+  WASI and a file that ends in .saving~, which mean nothing to an engineer.
