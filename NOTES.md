@@ -1,11 +1,5 @@
 # Notes
 
-## Open questions
-- Should a single-width feeder and the double-width one just after it be able to trade places? If
-  each started where the other did, they'd share a slot, against rule 1, so that swap is refused.
-  They'd fit if the single one went a slot further, from 1 and 2-3 to 3 and 1-2, but that isn't what
-  `swap` was asked to do. As it is, a full machine can only swap feeders of the same width.
-
 ## Rules that must always hold
 1. No slot holds parts of two feeders.
 2. Every feeder lies wholly in one of its machine's banks. A double-width feeder takes a slot and
@@ -37,6 +31,8 @@
 - `swap` reports the first of these: a first slot that's empty or doesn't exist, the same of the
   second, one feeder named twice, and the want of room. Two feeders with the same reel and width
   aren't one feeder, so their swap is accepted.
+- A single-width feeder can't swap with the double-width one just after it, since they'd share a
+  slot. `load --replace` can make that change.
 - Assigning to a slot that's taken is refused. To change a reel, remove it and assign the new one.
 - A copy keeps the product's name. A machine that has no layouts yet takes the original's banks, and
   a machine's banks are forgotten when its last layout is deleted.
@@ -57,7 +53,8 @@
   such cells isn't empty, and is bad.
 - Any white space around a cell's text is dropped, inside or outside its quotes. A quote in the
   middle of an unquoted cell is part of its text. Text after a closing quote, or a carriage return
-  that ends no line, makes a row bad in whichever column it is.
+  that's outside quotes and ends no line, makes a row bad in whichever column it is. Inside the
+  quotes of an ignored cell, a carriage return is allowed.
 - A bad row gets one reason, and takes no slot from the rows below it. Rows count as in a
   spreadsheet: an empty one counts, and a line break inside a cell doesn't.
 - A reel in a loaded file has to be a valid new name, unless that same layout already has it.

@@ -41,6 +41,10 @@ test "a file is read as a spreadsheet saves it" {
   ) == [placed(1, 2, :double, "A"), placed(2, 1, :single, "b,\"")]
 }
 
+test "a carriage return is allowed inside the quotes of an ignored cell" {
+  expect loaded("Note,{header}\"a\rb\",1,1,single,A\n") == [placed(1, 1, :single, "A")]
+}
+
 test "a header alone means no feeders" {
   expect loaded(each(header, header.trim(), header + ",,,\n")).is_empty()
 }
