@@ -418,6 +418,21 @@ test "a file that's refused says why" with scenarios {
   })
 }
 
+test "a comma that isn't quoted doesn't cut a reel's name short" with scenarios {
+  with_radio(() => {
+    (contents, flag, row) = each(
+      (header + "1,1,single,10k\n1,2,single,CAP 4,7uF\n", "--replace", 3),
+      ("Bank,Slot,Feeder,Reel,Note\n1,1,single,10k,,,spare\n", "--preview", 2),
+    )
+    write_file("bad.csv", contents)
+    is_refused(
+      "load M1 radio bad.csv {flag}",
+      "row {row}: there's text past the header's last column. If a name has a comma, put it in quotes",
+    )
+    expect run_command("sheet M1 radio").stdout == radio_sheet
+  })
+}
+
 test "a file that can't be read exits with 3" with scenarios {
   with_radio(() => {
     write_file("boards/radio.csv", header)
