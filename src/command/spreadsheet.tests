@@ -95,6 +95,37 @@ test "a row is bad if a cell is missing or malformed, and the rows below are sti
   expect faults_in("{header}{row}\n1,1,single,B\n\n{row}\n") == [(2, fault), (5, fault)]
 }
 
+table Spare     | written: Str         | has_text: Bool {
+  empty         | ""                   | false
+  spaces        | " \t\u{a0}"          | false
+  quoted_spaces | "\" \""              | false
+  word          | "7uF"                | true
+  quoted_comma  | "\",\""              | true
+  quoted_quote  | "\"\"\"\""           | true
+  two_lines     | "\"\n1,2,single,B\"" | true
+  invisible     | "\u{200b}"           | true
+}
+
+// The header has the four columns, starting with any of them, and then others, named or not.
+test "a row loads exactly when all of its text is under the header" (
+  first: Column,
+  are_named: List<Bool>,
+  spares: List<Spare>,
+) {
+  cells: List<Text> = ["1", "1", "single", "A"]
+  order = List.filled_by(4, at => (Int(first) + at) % 4)
+  headings = order.map(at => "{Column.all[at].heading}")
+    + are_named.map(is_named => "{if is_named { "Note" } else { "" }}")
+  row = order.map(at => copy cells[at]) + spares.map(spare => "{spare.written}")
+  file = "{headings.join(",")}\n{row.join(",")}\n"
+
+  if spares[min(are_named.size, spares.size)..].any(spare => spare.has_text) {
+    expect faults_in(file).map(((number, _)) => number) == [2]
+  } else {
+    expect loaded(file) == [placed(1, 1, :single, "A")]
+  }
+}
+
 test "a clash names the row that has the slot, and a bad row takes no slot" {
   wide = Feeder { reel: "A", width: :double }
   rows = "1,2,double,A\n1,3,double,B\n1,4,single,C\n1,1,double,D\n1,1,single,E\n1,2,double,A\n"
