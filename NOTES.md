@@ -21,6 +21,7 @@
     feeder in a taken slot.
 15. After a crash during a swap, either both feeders have traded places or neither has moved.
 16. A swap loses no reel, and leaves every other feeder where it was.
+17. A load never drops text that lies past the header's end.
 
 ## Other rules that a user would notice
 - A machine's first layout fixes its banks, and a sister machine is one with the same banks. A
@@ -49,14 +50,15 @@
   m1 keeps both, and both can be used, also as a copy's destination.
 - `export` quotes a cell only if it holds a comma or a quote.
 - A loaded file's first row is its header, even if it's blank. Only the four columns can't be
-  repeated. Cells in other columns, or past the header's end, are ignored, but a row that has only
-  such cells isn't empty, and is bad.
+  repeated. Cells in the header's other columns are ignored, but a row that has only such cells
+  isn't empty, and is bad. A comma at the header's end makes one more column, which has no name.
 - Any white space around a cell's text is dropped, inside or outside its quotes. A quote in the
   middle of an unquoted cell is part of its text. Text after a closing quote, or a carriage return
   that's outside quotes and ends no line, makes a row bad in whichever column it is. Inside the
   quotes of an ignored cell, a carriage return is allowed.
-- A bad row gets one reason, and takes no slot from the rows below it. Rows count as in a
-  spreadsheet: an empty one counts, and a line break inside a cell doesn't.
+- A bad row gets one reason, and takes no slot from the rows below it. Text past the header's end
+  is reported ahead of a missing or malformed cell. Rows count as in a spreadsheet: an empty one
+  counts, and a line break inside a cell doesn't.
 - A reel in a loaded file has to be a valid new name, unless that same layout already has it.
 - `load` reads all of its file before it waits for its turn. It reports the first of these: a file
   that can't be read, a missing or damaged journal, a missing layout, what's wrong in the file, and

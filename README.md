@@ -60,11 +60,17 @@ An export alters no name, but a spreadsheet may. Open the Reel column as text, o
 come back as 402, and =A1 be taken for a formula.
 
 A load gives a layout exactly the file's feeders, in one change. The file is UTF-8 CSV, as a
-spreadsheet saves it. Its first row names those four columns, in any order and case. Other columns,
-empty rows and spaces around a cell's text are ignored, and a header alone means no feeders.
+spreadsheet saves it. Its first row names those four columns, in any order and case. The header's
+other columns, named or not, are ignored. So are empty rows and spaces around a cell's text, and a
+header alone means no feeders.
 
-A row is bad if one of its four cells is missing or malformed, or if `assign` would refuse it after
-the good rows above it. One bad row refuses the whole load, with exit code 1, and each gets a line:
+Put a name that has a comma in quotes, as in `1,1,single,"CAP 4,7uF"`. Without them, the rest of the
+name spills into the next cell. If that's one of the header's other columns, the slip can't be
+noticed, and the reel is loaded as CAP 4.
+
+A row is bad if it has text past the header's last cell, if one of its four cells is missing or
+malformed, or if `assign` would refuse it after the good rows above it. One bad row refuses the
+whole load, with exit code 1, and each gets a line:
 
     feeders: row 4: slot 1:2 is taken by the double-width feeder with USB-C, from row 2
 

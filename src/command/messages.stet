@@ -54,6 +54,8 @@ pub fn for_file(refusal: FileRefusal) -> List<Text> {
 fn for_row(fault: RowFault) -> Text {
   match fault {
     :not_csv(kind) => "{kind.message()}"
+    :past_header =>
+      "there's text past the header's last column. If a name has a comma, put it in quotes"
     :missing(column) => "{column.heading} is missing"
     :malformed(column) => "{column.heading} {column.rule}"
     :refused(refusal, none) => for_slot(refusal)

@@ -25,6 +25,7 @@ pub data BadRow { number: Int, fault: RowFault }
 
 pub type RowFault =
   | not_csv(csv.ErrorKind)
+  | past_header
   | missing(Column)
   | malformed(Column)
   | refused(SlotRefusal, clashes_with_row: Int?)
@@ -46,14 +47,14 @@ fn quoted_if_needed(cell: Str) -> Text {
 // Returns the layout that a file describes, to take the place of `saved`.
 pub fn read(contents: [u8], saved: Layout) -> Layout fails FileRefusal {
   rows = split_rows(contents.utf8() else fail FileRefusal.not_utf8)
-  positions = find_columns(rows.first() else fail FileRefusal.empty)
+  header = read_header(rows.first() else fail FileRefusal.empty)
   saved_reels = Set.of(saved.feeders.map((_, feeder) => feeder.reel))
 
   var layout = Layout.new(saved.banks), row_numbers = Map<Slot, Int>(), bad_rows = List<BadRow>()
   for at, row in rows[1..] {
     number = at + 2
     if row is :cells(cells) and cells.all(cell => cell.is_empty()) { continue }
-    placement = read_row(row, positions, saved_reels) catch fault {
+    placement = read_row(row, header, saved_reels) catch fault {
       bad_rows.push(BadRow { number, fault })
       continue
     }
@@ -96,9 +97,11 @@ fn split_rows(text: Str) -> List<Row> {
   rows
 }
 
-// Returns each column's position in a row.
-fn find_columns(header: Row) -> Map<Column, Int> {
-  headings = header.all_cells() catch fault {
+// Each column's position in a row, and how many cells the header has, named or not.
+data Header { positions: Map<Column, Int>, size: Size }
+
+fn read_header(row: Row) -> Header {
+  headings = row.all_cells() catch fault {
     fail FileRefusal.bad_rows([BadRow { number: 1, fault }])
   }
 
@@ -113,10 +116,17 @@ fn find_columns(header: Row) -> Map<Column, Int> {
     if not positions.has(column) { fail FileRefusal.lacks(column) }
   }
 
-  positions
+  Header { positions, size: headings.size }
 }
 
-fn read_row(row: Row, positions: Map<Column, Int>, saved_reels: Set<Name>) -> Placement {
+fn read_row(row: Row, header: Header, saved_reels: Set<Name>) -> Placement {
+  // This comes first, since a stray comma also puts the cells after it in the wrong columns.
+  if row.all_cells().find_last_where(cell => not cell.is_empty()) is some(last)
+      and last >= header.size {
+    fail RowFault.past_header
+  }
+
+  positions = header.positions
   bank = read_positive(row.cell(:bank, positions)) else fail RowFault.malformed(:bank)
   number = read_positive(row.cell(:slot, positions)) else fail RowFault.malformed(:slot)
   width = Width.from_name(row.cell(:feeder, positions).lower_ascii())

@@ -36,7 +36,7 @@ test "a file is read as a spreadsheet saves it" {
       "\u{feff}\"REEL\",slot,,,bank, Feeder \r\n\"b,\"\"\",1,,,2,SINGLE\r\nA,2,x,x,1,Double\r\n",
       header
         + "\n,,,\n \n\"\", ,\u{a0}\n 1\t,\"2\",\" double \",A\u{a0}\n2,01,single, \"b,\"\"\" \n\n",
-      "Note,Note,{header}\"two\r\n\r\nlines\",5\" wide,1,2,double,A,extra\n,,2,1,single,\"b,\"\"\"\n",
+      "Note,Note,{header}\"two\r\n\r\nlines\",5\" wide,1,2,double,A, \n,,2,1,single,\"b,\"\"\"\n",
     )
   ) == [placed(1, 2, :double, "A"), placed(2, 1, :single, "b,\"")]
 }
@@ -76,7 +76,7 @@ fn faults_in(contents: [u8]) -> List<(Int, RowFault)> {
 test "a row is bad if a cell is missing or malformed, and the rows below are still checked" {
   (row, fault) = each(
     (",1,single,A", RowFault.missing(:bank)),
-    (",,,,remark", RowFault.missing(:bank)),
+    (",,,,remark", RowFault.past_header),
     ("1", RowFault.missing(:slot)),
     ("1,1, ,A", RowFault.missing(:feeder)),
     ("1,1,single", RowFault.missing(:reel)),
@@ -93,6 +93,14 @@ test "a row is bad if a cell is missing or malformed, and the rows below are sti
     ("1,1,single,A\rB", RowFault.not_csv(:bare_cr)),
   )
   expect faults_in("{header}{row}\n1,1,single,B\n\n{row}\n") == [(2, fault), (5, fault)]
+}
+
+test "a row with text only in other columns isn't empty" {
+  expect faults_in("Note,{header}remark\n") == [(2, :missing(:bank))]
+}
+
+test "text past the header is the reason, even if its comma has spoiled other cells" {
+  expect faults_in("Reel,Bank,Slot,Feeder\nCAP 4,7uF,1,1,single\n") == [(2, :past_header)]
 }
 
 table Spare     | written: Str         | has_text: Bool {
@@ -120,7 +128,7 @@ test "a row loads exactly when all of its text is under the header" (
   file = "{headings.join(",")}\n{row.join(",")}\n"
 
   if spares[min(are_named.size, spares.size)..].any(spare => spare.has_text) {
-    expect faults_in(file).map(((number, _)) => number) == [2]
+    expect faults_in(file) == [(2, :past_header)]
   } else {
     expect loaded(file) == [placed(1, 1, :single, "A")]
   }
