@@ -433,6 +433,31 @@ test "a comma that isn't quoted doesn't cut a reel's name short" with scenarios 
   })
 }
 
+test "a no-break space beside a quoted cell doesn't change the reel" with scenarios {
+  scenarios.run(main, autostart: false, () => {
+    starts_journal("create M1 radio --banks 8,4")
+    input = header
+      + "1,1,single,\u{a0}\"10k, 1%\"\n1,2,single,\u{3000}\"22k\"\u{a0}\n"
+      + "1,3,double,\"CAP 4,7uF\",, \n"
+    expect run_command("load M1 radio -", input) == CommandResult {}
+
+    // This header has a fifth column, with no name.
+    revised = "Bank,Slot,Feeder,Reel,\n1,1,single,\"10k, 1%\",check\n1,3,double,\"CAP 4,7uF\",\n"
+    stdout = """
+      Changes to radio on M1
+
+      Step  Bank  Slots  Feeder  Reel  Note
+      off   1     2      single  22k
+
+      Feeders that stay: 2
+
+      """
+    expect run_command("load M1 radio - --preview", revised) == CommandResult { stdout }
+    expect run_command("export M1 radio").stdout
+      == header + "1,1,single,\"10k, 1%\"\n1,2,single,22k\n1,3,double,\"CAP 4,7uF\"\n"
+  })
+}
+
 test "a file that can't be read exits with 3" with scenarios {
   with_radio(() => {
     write_file("boards/radio.csv", header)
