@@ -45,6 +45,58 @@ test "a carriage return is allowed inside the quotes of an ignored cell" {
   expect loaded("Note,{header}\"a\rb\",1,1,single,A\n") == [placed(1, 1, :single, "A")]
 }
 
+// All of Unicode's white space, but for the two characters that end a line.
+const spaces: List<Char> = List
+  .filled_by(0x3001, code => code)
+  .filter_map(code => Char.of(u32(code)))
+  .filter(char => char.is_space() and char != '\n' and char != '\r')
+
+fn in_quotes(text: Str) -> Text { "\"{text.replace(`"`, `""`)}\"" }
+
+test "spaces around a cell never change what's loaded, and those inside a name are kept" {
+  run_as_written()
+  space = "{each(spaces)}"
+  for name in ["10k", "10k, 1%", "1/4\"", "\"a\"", "a_b", "a_\"b\"_c", "a,_\"b\"_,c", "a\"_\"b"] {
+    reel = Name.of(name.replace("_", space)) else continue
+    written: List<Text> = if reel.has(',') or reel.starts_with("\"") {
+      [in_quotes(reel)]
+    } else {
+      [in_quotes(reel), "{reel}"]
+    }
+
+    for reel_cell in written {
+      for form in ["_X", "X_", "_X_", " __\tX_ _"] {
+        rows: List<List<Text>> = [
+          [`"Bank"`, "Slot", "Feeder", `"Note"`, `"Reel"`],
+          ["1", `"2"`, `"double"`, "\"two,\r\n\"\"lines\"\"\"", copy reel_cell, `""`],
+        ]
+        padding = form.replace("_", space)
+        file = rows.map(row => row.map(cell => padding.replace("X", cell)).join(",")).join("\r\n")
+        expect loaded("\u{feff}{file}") == [placed(1, 2, :double, reel)]
+      }
+    }
+  }
+}
+
+test "every kind of space acts as a plain one, even in a file that's malformed" {
+  run_as_written()
+  pieces = ["", "_", "\"", ",", "a", "\n1,2,single,"]
+  var endings: List<Text> = [""]
+  for _ in 0..6 {
+    endings = endings.flat_map(ending => pieces.map(piece => ending + piece))
+  }
+
+  for ending in endings {
+    file = "Bank,Slot,Feeder,Reel,Note\n1,1,single,{ending}"
+    (plain, wide) = (file.replace("_", " "), file.replace("_", "\u{3000}"))
+    expect refusal_of(wide) == refusal_of(plain)
+    if refusal_of(plain) is none {
+      expect loaded(wide).map(placement => placement.feeder.reel.replace("\u{3000}", " "))
+        == loaded(plain).map(placement => "{placement.feeder.reel}")
+    }
+  }
+}
+
 test "a header alone means no feeders" {
   expect loaded(each(header, header.trim(), header + ",,,\n")).is_empty()
 }
