@@ -21,7 +21,8 @@
     feeder in a taken slot.
 15. After a crash during a swap, either both feeders have traded places or neither has moved.
 16. A swap loses no reel, and leaves every other feeder where it was.
-17. A load never drops text that lies past the header's end.
+17. A load never drops text that lies past the header's end, and spaces around a cell never change
+    what's loaded.
 
 ## Other rules that a user would notice
 - A machine's first layout fixes its banks, and a sister machine is one with the same banks. A

@@ -61,8 +61,8 @@ come back as 402, and =A1 be taken for a formula.
 
 A load gives a layout exactly the file's feeders, in one change. The file is UTF-8 CSV, as a
 spreadsheet saves it. Its first row names those four columns, in any order and case. The header's
-other columns, named or not, are ignored. So are empty rows and spaces around a cell's text, and a
-header alone means no feeders.
+other columns, named or not, are ignored. So are empty rows and every kind of space around a cell's
+text, and a header alone means no feeders.
 
 Put a name that has a comma in quotes, as in `1,1,single,"CAP 4,7uF"`. Without them, the rest of the
 name spills into the next cell. If that's one of the header's other columns, the slip can't be

@@ -86,7 +86,8 @@ fn split_rows(text: Str) -> List<Row> {
 
   var rows = List<Row>()
   for line in text.lines() {
-    match reader.add_line(line) {
+    plain = with_plain_spaces(line, starts_in_quotes: reader.is_mid_row())
+    match reader.add_line(plain) {
       :row => rows.push(:cells(reader.row.map(cell => unicode.trim(cell))))
       :invalid(kind) => rows.push(:not_csv(kind))
       :need_input => if not reader.is_mid_row() { rows.push(:cells([])) }
@@ -95,6 +96,37 @@ fn split_rows(text: Str) -> List<Row> {
 
   if reader.is_mid_row() { fail FileRefusal.open_quote(rows.size + 1) }
   rows
+}
+
+// Where in its cell a character is. A closing quote may turn out to be the first of a pair.
+type Place = before_text | in_bare_text | in_quotes | at_closing_quote | after_quotes
+
+fn Place.followed_by(self, char: Char) -> Place {
+  match self {
+    :in_quotes => if char == '"' { :at_closing_quote } else { :in_quotes }
+    _ if char == ',' => :before_text
+    :before_text | :at_closing_quote if char == '"' => :in_quotes
+    :before_text if is_padding(char) => :before_text
+    :before_text | :in_bare_text => :in_bare_text
+    :at_closing_quote | :after_quotes => :after_quotes
+  }
+}
+
+// A carriage return isn't padding, since other programs would take it for the end of a row.
+fn is_padding(char: Char) -> Bool { char.is_space() and char != '\r' }
+
+// Around a quoted cell, csv only skips plain spaces and tabs, so this makes the other kinds plain.
+fn with_plain_spaces(line: Str, starts_in_quotes: Bool) -> Text {
+  if not line.has('"') { return line }
+  var plain = "", place: Place = if starts_in_quotes { :in_quotes } else { :before_text }
+  for char in line.chars {
+    place = place.followed_by(char)
+    plain.push_char(
+      if place is :before_text | :after_quotes and is_padding(char) { ' ' } else { char }
+    )
+  }
+
+  plain
 }
 
 // Each column's position in a row, and how many cells the header has, named or not.

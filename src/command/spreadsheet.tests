@@ -78,6 +78,8 @@ test "spaces around a cell never change what's loaded, and those inside a name a
   }
 }
 
+fn outcome_of(contents: [u8]) -> Text { "{loaded(contents) catch refusal { return "{refusal}" }}" }
+
 test "every kind of space acts as a plain one, even in a file that's malformed" {
   run_as_written()
   pieces = ["", "_", "\"", ",", "a", "\n1,2,single,"]
@@ -88,12 +90,10 @@ test "every kind of space acts as a plain one, even in a file that's malformed" 
 
   for ending in endings {
     file = "Bank,Slot,Feeder,Reel,Note\n1,1,single,{ending}"
-    (plain, wide) = (file.replace("_", " "), file.replace("_", "\u{3000}"))
-    expect refusal_of(wide) == refusal_of(plain)
-    if refusal_of(plain) is none {
-      expect loaded(wide).map(placement => placement.feeder.reel.replace("\u{3000}", " "))
-        == loaded(plain).map(placement => "{placement.feeder.reel}")
-    }
+
+    // A space inside a name stays as it's written.
+    expect outcome_of(file.replace("_", "\u{3000}")).replace("\u{3000}", " ")
+      == outcome_of(file.replace("_", " "))
   }
 }
 
