@@ -1248,6 +1248,39 @@ test "whatever fails, that change is all or nothing" with scenarios {
   })
 }
 
+test "a change doesn't lock everyone out of a journal that has lost its smaller file"
+    with scenarios {
+  scenarios.run(main, autostart: false, () => {
+    starts_journal("create M1 radio --banks 8,4")
+    succeeds("assign M1 radio 1:1 A")
+    remove_file("data/layouts.1")
+    remove_file("data/last_change")
+    succeeds("assign M1 radio 1:2 B")
+    expect run_command("export M1 radio")
+      == CommandResult { stdout: header + "1,1,single,A\n1,2,single,B\n" }
+  })
+}
+
+test "nor out of an earlier build's" with scenarios {
+  scenarios.run(main, autostart: false, () => {
+    write_sample("changes")
+    remove_file("data/layouts.0")
+    succeeds("create NEW p --banks 4")
+    succeeds("delete NEW p")
+    expect sample_layouts() == sample("printed.txt").utf8_lossy()
+  })
+}
+
+test "one that has lost its larger file is refused, and left as it is" with scenarios {
+  scenarios.run(main, autostart: false, () => {
+    write_sample("changes")
+    remove_file("data/layouts.1")
+    found = files_in("data")
+    finds_damage("create NEW p --banks 4")
+    expect files_in("data") == found
+  })
+}
+
 // That build let a name hold invisible characters. It created this layout, and assigned one reel.
 const invisible_names = embed "../old_journals/73a5e8a/"
 
