@@ -1281,6 +1281,52 @@ test "one that has lost its larger file is refused, and left as it is" with scen
   })
 }
 
+// Every mix of what an interrupted copy may leave of each file: nothing, a part or all of it.
+fn partial_copies(whole: Files) -> List<Files> {
+  var copies: List<Files> = [Map()]
+  for path, contents in whole {
+    for others in copy copies {
+      for size in [0, 40, contents.trim_chars("\0").size - 30, contents.size] {
+        var files = copy others
+        files[path] = copy contents.first_items(max(size, 0))
+        copies.push(files)
+      }
+    }
+  }
+
+  copies
+}
+
+test "whatever its files have lost, a journal shows a change that it took, or is left as it is"
+    with scenarios {
+  run_as_written()
+  with_radio(() => {
+    match each(0..5) {
+      3 => {
+        restore(Map())
+        write_sample("changes")
+      }
+      4 => {
+        restore(Map())
+        write_sample("checkpoint")
+      }
+      checkpoints => for _ in 0..checkpoints { force_checkpoint() }
+    }
+
+    product = each("p", "x".repeat(48 * 1024))  // The long one makes a checkpoint due.
+    for files in partial_copies(files_in("data")) {
+      restore(files)
+      outcome = run_command("create NEW {product} --banks 4")
+      if outcome.exit_code == 0 {
+        expect run_command("export NEW {product}") == CommandResult { stdout: header }
+      } else {
+        expect outcome.exit_code == 3 and outcome.stderr.contains("the journal is damaged")
+        expect files_in("data") == files
+      }
+    }
+  })
+}
+
 // That build let a name hold invisible characters. It created this layout, and assigned one reel.
 const invisible_names = embed "../old_journals/73a5e8a/"
 
