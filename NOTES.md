@@ -23,6 +23,8 @@
 16. A swap loses no reel, and leaves every other feeder where it was.
 17. A load never drops text that lies past the header's end, and spaces around a cell never change
     what's loaded.
+18. After a change exits with 0, the journal that took it opens and shows it, unless its files are
+    harmed later.
 
 ## Other rules that a user would notice
 - A machine's first layout fixes its banks, and a sister machine is one with the same banks. A
@@ -81,6 +83,8 @@
   read-only backup has to be copied before it can be read.
 - A damaged last_change stops every command with exit code 3, even if the layouts are all there,
   since nothing then shows that they are.
+- A journal that has lost its smaller log file is refused while last_change is there. Without
+  last_change it opens, and the file is made anew.
 - A change that was journaled, but couldn't be noted in last_change, exits with 3 and says that it
   may or may not be saved. The next command notes it, or warns on standard error that it can't. An
   older journal that has no such file yet gets one with its next change.

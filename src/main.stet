@@ -14,6 +14,15 @@ claim never uses files except [
   wal.BlockingLog.append,
   wal.BlockingLog.checkpoint_if_due,
   receipt.save,
+  io.Folder.open_to_edit,
+  io.Folder.remove,
 ]
+
+// Nothing is removed but an empty file, which the log has made in a journal that it then refused.
+claim before io.Folder.remove(_, name) {
+  wal.open_blocking failed _ and any io.Folder.stat(_, looked_at) returned found {
+    looked_at == name and found is some(file) and file.size == 0
+  }
+}
 
 fn main() -> u8 { run.from_command_line() }

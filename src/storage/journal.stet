@@ -13,6 +13,7 @@ import server/wal
 import ./receipt { Stamp }
 
 const journal_name = "layouts"
+const log_files: List<Text> = ["{journal_name}.0", "{journal_name}.1"]
 
 // Every run replays the journal, so it's compacted after a few hundred changes.
 const checkpoint_bytes = 16 * 1024
@@ -49,18 +50,13 @@ pub fn begin(folder: Path, may_start: Bool) -> Edit {
   lock = io.lock("{folder}/")
   if not exists(folder) { receipt.save(folder, receipt.blank) }
   finished = receipt.load(folder)
-  stamp = check_log(folder, finished else receipt.blank)
+  found = check_log(folder, finished else receipt.blank)
 
   // A first change that failed has started nothing. An older journal with no records may be one
   // whose layouts were all deleted, but it has no receipt.
-  if finished == receipt.blank and stamp == receipt.blank and not may_start { fail NoJournal {} }
+  if finished == receipt.blank and found == receipt.blank and not may_start { fail NoJournal {} }
 
-  var draft = Floor.new()
-  log = wal.open_blocking(
-    folder,
-    journal_name,
-    record => receipt.is_stamp(record) or replay(edit draft, record),
-  )
+  (log, stamp, draft) = replay_log(folder)
 
   // The log needs room for a copy of itself to make sure of what a failed run left. Without it the
   // layouts can still be read, so that a full disk doesn't stop the line.
@@ -79,7 +75,8 @@ pub fn begin(folder: Path, may_start: Bool) -> Edit {
 }
 
 // Returns the stamp of the log's records, and fails unless they go at least as far as `finished`.
-// This only reads, whereas opening a damaged log would cut off what's left of its end.
+// This only reads, whereas opening a damaged log would cut off what's left of its end. It finds no
+// records if either of the log's files is missing, though the log may still open with the other's.
 fn check_log(folder: Path, finished: Stamp) -> Stamp {
   var stamp = receipt.blank, has_finished = finished == receipt.blank
   wal.read(folder, journal_name, record => {
@@ -93,6 +90,30 @@ fn check_log(folder: Path, finished: Stamp) -> Stamp {
   }
 
   stamp
+}
+
+// Opens the log, and returns it with the stamp and the layouts of the very records that it holds.
+fn replay_log(folder: Path) -> (wal.BlockingLog, Stamp, Floor) {
+  held = io.Folder.open_to_edit(folder)
+  had = held.list_names()
+  var stamp = receipt.blank, floor = Floor.new()
+  log = wal.open_blocking(folder, journal_name, record => {
+    stamp = stamp.after(record)
+    receipt.is_stamp(record) or replay(edit floor, record)
+  }) catch e {
+    // The log makes a missing file anew before it finds that it can't do without the old one.
+    if e.cause is :damaged {
+      for name in log_files {
+        if not had.has(name) and held.stat(name) is some(made) and made.size == 0 {
+          held.remove(name)
+        }
+      }
+    }
+
+    fail e
+  }
+
+  (log, stamp, floor)
 }
 
 // Adds a change to the edit, unless the rules refuse it.
@@ -184,7 +205,7 @@ fn exists(folder: Path) -> Bool {
     fail e
   }
 
-  names.has("{journal_name}.0") or names.has("{journal_name}.1") or names.has(receipt.file_name)
+  log_files.any(name => names.has(name)) or names.has(receipt.file_name)
 }
 
 // Returns the layouts as the last committed edit left them.
