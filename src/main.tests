@@ -1,9 +1,11 @@
 // These tests run the real main on a simulated machine.
+import io
 import random
 import server/scenarios {
   CommandResult, check_all_or_nothing, check_concurrent, count_files_containing, main_host,
   power_loss, read_file_bytes, remove_file, run_command, set_disk_fault, write_file,
 }
+import sim
 import ./model { FileRow, Key, Machine, Model, Plan, Slip, Step }
 
 fn succeeds(arguments: Str) { expect run_command(arguments) == CommandResult {} }
@@ -1167,6 +1169,34 @@ test "whatever a command says of a change in doubt holds after a power cut, unle
     } else {
       expect again.exit_code == answer.exit_code and again.stdout == answer.stdout
     }
+  })
+}
+
+fn copy_data_to(folder: Str) {
+  for path, contents in files_in("data") { write_file(path.replace("data", folder), contents) }
+}
+
+fn move_folder(from: Path, to: Path) {
+  main_host().run_function(() => io.rename(from, to) catch e { panic("{e}") })
+}
+
+test "a backup that's moved into place during a change isn't spoiled" with scenarios {
+  with_radio(() => {
+    copy_data_to("backup")
+    succeeds("assign M1 radio 2:1 A")
+
+    // The change waits on a slow disk, with its record already in the log.
+    set_disk_fault(:slow(1s))
+    assign = scenarios.start_command("assign M1 radio 2:2 LATE")
+    scenarios.wait_for(1m, () => count_files_containing("LATE") == 1)
+    set_disk_fault(:ok)
+    move_folder("data", "aside")
+    move_folder("backup", "data")
+
+    expect assign.wait_for_exit(1m) == 0
+    expect run_command("sheet M1 radio") == CommandResult { stdout: radio_sheet }
+    expect run_command("--data aside export M1 radio")
+      == CommandResult { stdout: radio_export + "2,1,single,A\n2,2,single,LATE\n" }
   })
 }
 
