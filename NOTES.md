@@ -25,6 +25,7 @@
     what's loaded.
 18. After a change exits with 0, the journal that took it opens and shows it, unless its files are
     harmed later.
+19. A whole backup that's put in place still opens.
 
 ## Other rules that a user would notice
 - A machine's first layout fixes its banks, and a sister machine is one with the same banks. A
@@ -78,6 +79,8 @@
   room to recover, every command warns on standard error that an earlier failed change may show now
   and be gone after a power cut. The warning isn't on the sheet itself.
 - Commands on one folder wait their turn, with no time limit.
+- If a folder is replaced while a command waits its turn, the command uses the new one. If that
+  happens as it opens the journal, it exits with 3, even if it only prints.
 - A journal belongs to one account: its files are private to the user who created them. Commands
   that only print need to write them too, because they finish the recovery from a crash first. So a
   read-only backup has to be copied before it can be read.

@@ -89,7 +89,7 @@ of one that only moves. A preview has the same form.
 A journal is three files. layouts.0 and layouts.1 hold the changes, and last_change says how far the
 finished ones go. If a bad disk or an interrupted copy has taken any of those, every command says
 that finished changes are missing, exits with 3 and leaves the files as they are. Put the damaged
-folder aside, and restore a backup whole, into an empty folder.
+folder aside, and restore a backup whole, as the next section says.
 
 With no backup, you can carry on with what's left. Any of the latest changes may be gone, and
 nothing will warn of that again, so check every sheet before the line uses it.
@@ -105,6 +105,26 @@ These losses can't be noticed:
   or one that has lost that file as well, as an interrupted copy may have.
 - The latest changes, if last_change has gone back to an older copy too, as it does when an old
   backup is restored. The same goes for a whole folder that's replaced by another journal's.
+
+## Restoring a backup
+Copy the backup to a new folder beside data, and then move that into place, or turn a link to it:
+
+    cp -R backup restored
+    mv data aside
+    mv restored data
+
+A command may be running meanwhile. Its change is then saved in one of the two folders, or it exits
+with 3, and both folders open afterwards. Exit code 0 doesn't say which, so check the sheet.
+
+These can't be made safe, so stop every command first if you can:
+- Between the two moves there's no data folder. A `create` makes a new one, and so does any command
+  that's at the very instant of opening its log, though that one exits with 3. The second `mv` then
+  puts the backup inside it, as data/restored, and `list` shows none of its layouts. The backup is
+  unharmed: move it out, put the new data folder aside, and move the backup into place again.
+- Copying a backup's files straight into data while a command runs can get the copy refused as
+  damaged. Restore it again, as above.
+- Putting a backup in place and the first folder back again, both during one command, can get that
+  folder refused. It has lost nothing, so delete its last_change, as in step 1 under Damage.
 
 ## What's proved
 Of the layouts in memory, before they're saved or printed:

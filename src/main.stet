@@ -9,12 +9,12 @@ import storage/receipt
 claim never uses files except [
   files.read,
   io.make_folders,
-  io.lock,
+  io.Folder.open_to_edit,
+  io.Folder.lock,
   wal.open_blocking,
   wal.BlockingLog.append,
   wal.BlockingLog.checkpoint_if_due,
   receipt.save,
-  io.Folder.open_to_edit,
   io.Folder.remove,
 ]
 

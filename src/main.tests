@@ -1314,6 +1314,31 @@ test "a backup also opens if it replaces a folder that's damaged, or has no jour
   })
 }
 
+// README.md has the one instant, in which the log has been told to open and looks for its folder.
+test "a folder that's moved aside isn't made anew in a backup's way, but at one instant"
+    with scenarios {
+  run_as_written()
+  with_radio(() => {
+    var remade = 0, outcomes = Set<Int>()
+    for operation in 1..1000 {
+      (live, aside) = ("live{operation}", "aside{operation}")
+      write_copy(files_in("data"), live)
+      (outcome, moved) = sim.pause_at_file_operation(
+        operation,
+        1m,
+        () => run_command("--data {live} assign M1 radio 2:2 B"),
+        _ => move_folder(live, aside),
+      )
+      if moved is none { break }
+      outcomes.add(outcome.exit_code)
+      expect exported_from(aside).contains("2,2,single,B") == (outcome.exit_code == 0)
+      if main_host().edit_disk(disk => disk.is_folder(live)) { remade += 1 }
+    }
+
+    expect outcomes == Set.of([0, 3]) and remade == 1
+  })
+}
+
 // These were written by old_journals/write.sh. If a new rule makes this test fail, it would lock a
 // floor out of its layouts or alter them, so keep the old rule for saved changes.
 const first_build = embed "../old_journals/27e0c95/"

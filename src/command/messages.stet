@@ -67,6 +67,10 @@ pub fn for_no_journal(folder: Path) -> Text {
   "there's no journal in {folder}. Check the folder, or use create, which starts a journal"
 }
 
+pub fn for_replaced(folder: Path) -> Text {
+  "{folder} was moved or replaced while the command ran, so it wasn't carried out. Run it again"
+}
+
 const after_damage = "Restore a backup, or see Damage in README.md"
 
 pub fn for_damage(folder: Path) -> Text {

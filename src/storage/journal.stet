@@ -32,8 +32,8 @@ pub spec fn is_record_of(saved: [u8], changes: List<Change>) -> Bool {
 pub unique type Edit {
   log: wal.BlockingLog,
   lock: io.Lock,
-  folder: Path,
-  stamp: Stamp,  // of the records that the log has
+  held: io.Folder,  // the one that has the log, wherever it's moved to
+  stamp: Stamp,     // of the records that the log has
   pub readonly draft: Floor,
   pub readonly changes: List<Change> = [],
 } must finish
@@ -44,11 +44,47 @@ pub data InDoubt { cause: error.Error }
 // The folder is missing, or is there without a journal.
 pub data NoJournal {}
 
+// The folder was moved away or replaced as its journal was being opened. No change was made.
+pub data Replaced {}
+
 // Opens an edit of the layouts in `folder`. If `may_start`, a missing folder or journal is made.
 pub fn begin(folder: Path, may_start: Bool) -> Edit {
   if may_start { io.make_folders(folder) } else if not exists(folder) { fail NoJournal {} }
-  lock = io.lock("{folder}/")
-  if not exists(folder) { receipt.save(folder, receipt.blank) }
+  (held, lock) = wait_for_turn(folder)
+  (log, stamp, draft) = recover(held, folder, may_start) catch e {
+    // Files that were read from two different folders can look damaged.
+    check_in_place(held, folder)
+    fail e
+  }
+
+  Edit { log, lock, held, stamp, draft }
+}
+
+// Locks the folder. If another has taken its place during the wait, that's the one to use.
+fn wait_for_turn(folder: Path) -> (io.Folder, io.Lock) {
+  loop {
+    held = io.Folder.open_to_edit(folder)
+    lock = held.lock()
+    if is_in_place(held, folder) { return (held, lock) }
+  }
+}
+
+// The path is looked at last, so that the answer is as fresh as it can be.
+fn is_in_place(held: io.Folder, folder: Path) -> Bool {
+  held.stat() is some(own) and io.stat(folder) is some(there) and there.is_same_file(own)
+}
+
+fn check_in_place(held: io.Folder, folder: Path) {
+  if not is_in_place(held, folder) { fail Replaced {} }
+}
+
+// Checks the log against the receipt, opens it, and finishes what a crashed run left undone.
+fn recover(held: io.Folder, folder: Path, may_start: Bool) -> (wal.BlockingLog, Stamp, Floor) {
+  if not has_journal(held.list_names()) {
+    if not may_start { fail NoJournal {} }
+    receipt.save(held, receipt.blank)
+  }
+
   finished = receipt.load(folder)
   found = check_log(folder, finished else receipt.blank)
 
@@ -56,7 +92,7 @@ pub fn begin(folder: Path, may_start: Bool) -> Edit {
   // whose layouts were all deleted, but it has no receipt.
   if finished == receipt.blank and found == receipt.blank and not may_start { fail NoJournal {} }
 
-  (log, stamp, draft) = replay_log(folder)
+  (log, stamp, floor) = replay_log(held, folder)
 
   // The log needs room for a copy of itself to make sure of what a failed run left. Without it the
   // layouts can still be read, so that a full disk doesn't stop the line.
@@ -66,12 +102,12 @@ pub fn begin(folder: Path, may_start: Bool) -> Edit {
     )
   } else if finished is some(behind) and behind != stamp {
     // A run stopped short of its receipt. Its change shows from now on, so it mustn't be lost.
-    receipt.save(folder, stamp) catch e {
+    receipt.save(held, stamp) catch e {
       Log.line("journal: a loss of the last change wouldn't be noticed: {e}")
     }
   }
 
-  Edit { log, lock, folder, stamp, draft }
+  (log, stamp, floor)
 }
 
 // Returns the stamp of the log's records, and fails unless they go at least as far as `finished`.
@@ -93,10 +129,12 @@ fn check_log(folder: Path, finished: Stamp) -> Stamp {
 }
 
 // Opens the log, and returns it with the stamp and the layouts of the very records that it holds.
-fn replay_log(folder: Path) -> (wal.BlockingLog, Stamp, Floor) {
-  held = io.Folder.open_to_edit(folder)
+fn replay_log(held: io.Folder, folder: Path) -> (wal.BlockingLog, Stamp, Floor) {
   had = held.list_names()
   var stamp = receipt.blank, floor = Floor.new()
+
+  // The log can only be opened by its path, and makes a new folder if there's none there.
+  check_in_place(held, folder)
   log = wal.open_blocking(folder, journal_name, record => {
     stamp = stamp.after(record)
     receipt.is_stamp(record) or replay(edit floor, record)
@@ -113,6 +151,8 @@ fn replay_log(folder: Path) -> (wal.BlockingLog, Stamp, Floor) {
     fail e
   }
 
+  // From here on the log keeps to its open files, which have to be those beside the receipt.
+  check_in_place(held, folder)
   (log, stamp, floor)
 }
 
@@ -164,7 +204,7 @@ pub fn Edit.commit(take self) {
   claim before wal.BlockingLog.checkpoint_if_due(_, _) { is_confirmed() }
   claim before write_checkpoint(floor, _) { identical(floor, old @draft) }
 
-  Edit { log, lock, folder, stamp, draft, changes } = take self
+  Edit { log, lock, held, stamp, draft, changes } = take self
   var open_log = log
   record = bytes.encode(Record { changes })
   open_log.append(record) catch e {
@@ -173,7 +213,7 @@ pub fn Edit.commit(take self) {
   }
 
   finished = stamp.after(record)
-  receipt.save(folder, finished) catch e { fail InDoubt { cause: e.error() } }
+  receipt.save(held, finished) catch e { fail InDoubt { cause: e.error() } }
 
   open_log.set_checkpoint_size(checkpoint_bytes)
   open_log.checkpoint_if_due(put => {
@@ -185,7 +225,7 @@ pub fn Edit.commit(take self) {
 }
 
 pub fn Edit.cancel(take self) uses nothing {
-  Edit { log, lock, .. } = take self
+  Edit { log, lock, held: _held, .. } = take self
   close(log, lock)
 }
 
@@ -195,8 +235,7 @@ fn close(take log: wal.BlockingLog, take lock: io.Lock) {
   _ = take lock
 }
 
-// Whether any edit has been begun in `folder`. A journal is three files, and if some have been
-// lost, that's for `begin` to report. Fails if `folder` is a file, or a link that leads nowhere.
+// Whether any edit has been begun in `folder`. Fails if it's a file, or a link that leads nowhere.
 fn exists(folder: Path) -> Bool {
   // This is asked first, since another run may make the folder just after the listing has failed.
   has_entry = io.exists(folder)
@@ -205,6 +244,11 @@ fn exists(folder: Path) -> Bool {
     fail e
   }
 
+  has_journal(names)
+}
+
+// A journal is three files, and if some have been lost, that's for `begin` to report.
+fn has_journal(names: [Text]) -> Bool {
   log_files.any(name => names.has(name)) or names.has(receipt.file_name)
 }
 
@@ -213,7 +257,7 @@ fn exists(folder: Path) -> Bool {
 // This opens the journal as an edit does, which syncs any record that a killed run left behind, or
 // warns that it can't. With just `wal.read`, a power cut could silently take back a printed sheet.
 pub fn read(folder: Path) -> Floor {
-  Edit { log, lock, draft, .. } = begin(folder, may_start: false)
+  Edit { log, lock, held: _held, draft, .. } = begin(folder, may_start: false)
   close(log, lock)
   draft
 }

@@ -34,9 +34,8 @@ pub fn load(folder: Path) -> Stamp? {
   bytes.try_decode<Stamp>(saved) else fail Unreadable {}
 }
 
-// Like the log's files, a receipt starts out private, and then keeps its owner and its mode.
-pub fn save(folder: Path, stamp: Stamp) {
-  path: Path = "{folder}/{file_name}"
-  saved = bytes.encode(stamp)
-  if io.exists(path) { io.save(path, saved) } else { io.save_private(path, saved) }
+// This takes an open folder, since by now its path may lead to a backup, which the stamp wouldn't
+// fit. Like the log's files, a receipt starts out private, and then keeps its owner and its mode.
+pub fn save(folder: io.Folder, stamp: Stamp) {
+  folder.save(file_name, bytes.encode(stamp), mode: 0o600)
 }
