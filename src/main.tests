@@ -101,6 +101,16 @@ test "a malformed command line exits with 2" with scenarios {
   })
 }
 
+const banks_advice = "feeders: --banks can only be given once, with a size for each bank, as in --banks 8,4 (see --help)\n"
+
+test "a second --banks doesn't drop the first" with scenarios {
+  scenarios.run(main, autostart: false, () => {
+    expect run_command("create M1 radio --banks 8 --banks 4")
+      == CommandResult { exit_code: 2, stderr: banks_advice }
+    finds_no_journal("list", "data")
+  })
+}
+
 test "a copy doesn't go to a machine that only looks like the sister" with scenarios {
   with_radio(() => {
     succeeds("create M2 radio --banks 4,4")
