@@ -111,6 +111,46 @@ test "a second --banks doesn't drop the first" with scenarios {
   })
 }
 
+data BanksOption { sizes: TypedSizes, is_joined: Bool, follows_names: Bool }
+type TypedSizes = List<TypedSize> where 1 <= it.size <= 3
+type TypedSize = Int where 1 <= it <= 3
+
+test "a machine gets every bank that's typed, or nothing is made" (options: List<BanksOption>)
+    with scenarios {
+  var arguments = "M1 radio", typed = List<Text>()
+  for option in options {
+    sizes = option.sizes.map(size => "{size}").join(",")
+    written = "--banks{if option.is_joined { "=" } else { " " }}{sizes}"
+    arguments = if option.follows_names { "{arguments} {written}" } else { "{written} {arguments}" }
+    typed.push(sizes)
+  }
+
+  scenarios.run(main, autostart: false, () => {
+    outcome = run_command("--data new create {arguments}")
+    if typed is [sizes] {
+      expect outcome.exit_code == 0
+      expect run_command("--data new list").stdout.lines()[1].words().get(2) == sizes
+    } else {
+      stderr = if typed.is_empty() {
+        "feeders: --banks is needed (see --help)\n"
+      } else {
+        banks_advice
+      }
+
+      expect outcome == CommandResult { exit_code: 2, stderr }
+      expect not main_host().edit_disk(disk => disk.is_folder("new"))
+    }
+  })
+}
+
+test "other options may be repeated" with scenarios {
+  with_radio(() => {
+    succeeds("--data other --data data assign M1 radio 2:1 U1 --double --double")
+    succeeds("load M1 radio revision.csv --replace --replace")
+    succeeds("--data data create M2 radio --banks 4 --data data")
+  })
+}
+
 test "a copy doesn't go to a machine that only looks like the sister" with scenarios {
   with_radio(() => {
     succeeds("create M2 radio --banks 4,4")
