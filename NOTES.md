@@ -30,6 +30,8 @@
 ## Other rules that a user would notice
 - A machine's first layout fixes its banks, and a sister machine is one with the same banks. A
   machine that is refitted needs a new name, or its old layouts deleted.
+- Giving `--banks` more than once exits with 2, even with the same sizes. Other options may be
+  repeated, and the last one counts.
 - One reel name may be in two feeders of a layout.
 - Either slot of a double-width feeder names it for `move`, `swap` and `remove`. The slot that it
   moves to becomes its first, and in a `move` may overlap the slots that it's leaving.

@@ -148,6 +148,7 @@ test "other options may be repeated" with scenarios {
     succeeds("--data other --data data assign M1 radio 2:1 U1 --double --double")
     succeeds("load M1 radio revision.csv --replace --replace")
     succeeds("--data data create M2 radio --banks 4 --data data")
+    succeeds("create --banks 4 -- --banks --banks=8")  // These two are names.
   })
 }
 

@@ -62,6 +62,23 @@ pub data Delete {
 
 pub Create is cli.Cli { banks as "--banks SIZES" }
 
+// Fails if a command line that cli has accepted gives --banks more than once, since cli keeps only
+// the last. It can't refuse the repeats of just one option, and its help would invite a List's.
+pub fn check_banks_given_once() {
+  var count = 0
+  for argument in Env.args() {
+    if argument == "--" { break }
+    if argument == "--banks" or argument.starts_with("--banks=") { count += 1 }
+  }
+
+  if count > 1 {
+    fail cli.invalid(
+      "feeders",
+      "--banks can only be given once, with a size for each bank, as in --banks 8,4",
+    )
+  }
+}
+
 pub data BankSizes { sizes: Banks }
 
 pub BankSizes is Shown {

@@ -37,6 +37,7 @@ pub fn from_command_line() -> u8 {
   claim if result == 1 { wal.BlockingLog.append never called }
 
   given = cli.read<Options>("feeders") catch e { return cli.report(e) }
+  options.check_banks_given_once() catch e { return cli.report(e) }
   folder: Path = given.data?.path() else "data"
   carry_out(folder, given.command) catch failure {
     return match failure {
