@@ -32,7 +32,8 @@ In a swap, each feeder starts where the other one started. So a double-width fee
 a single-width one if the slot after that one is empty and in the same bank. A swap that's repeated
 undoes itself, so after a crash, check the sheet before you run it again.
 
-A new machine or product is refused if it looks like one in use, as m2 looks like M2.
+Give `--banks` once, with all of the machine's banks. A new machine or product is refused if it
+looks like one in use, as m2 looks like M2.
 
 The layouts are kept in ./data, or in the folder that `--data FOLDER` names. Only `create` starts a
 journal there, and until then the other commands exit with 3. To back the layouts up, copy the whole
@@ -167,8 +168,7 @@ layouts that takes the place of the records before it:
 
 The proofs of saving are about records, and not about the files. So it's only tested that a valid
 command gets as far as being saved, that a checkpoint is written in full, and that the next command
-finds what was saved. Nor is it proved that last_change agrees with the journal. If it doesn't, the
-journal is refused as damaged, even after a change that exited with 0. REVIEWS.md has such a case.
+finds what was saved. It's also only tested that last_change agrees with the journal.
 
 ## What's checked at run time
 Saved changes are replayed through the rules on every run, so a journal that breaks them is
@@ -183,6 +183,10 @@ reported as damaged. Names and numbers are checked as they're read, from the com
 - That a journal with one file cut short, overwritten or removed shows every finished change, or is
   refused and left as it is. Damage is tried at each byte, and with older and foreign files, but
   only on a journal that has a last_change.
+- That with any mix of its files lost or cut short, a journal shows a `create` that it took, or
+  is refused and left as it is.
+- That both folders open after a backup is moved or linked into place, at each file operation of a
+  command, and that a change which exits with 0 is in one of them.
 - That a crash or a power cut alone never gets a journal refused, in the simulations above.
 - That no command but `create` answers, or makes anything, where there's no journal.
 - That commands which run at the same time act as if they took turns.
