@@ -4,28 +4,24 @@
 1. No slot holds parts of two feeders.
 2. Every feeder lies wholly in one of its machine's banks. A double-width feeder takes a slot and
    the next one, so it's refused at a bank's last slot.
-3. Assigning, moving or removing one reel never moves any other, in this layout or in another.
+3. Assigning, moving, removing or swapping never moves a feeder that it doesn't name, in this layout
+   or in another, and a swap loses no reel.
 4. A change that is refused changes nothing.
 5. A copy has exactly the feeders of its original, and never overwrites a layout unless asked to.
-6. A change that was reported as done is never lost, even if others work at the same time.
-7. After a crash at any moment, every layout is exactly as some completed change left it.
-8. A journal that an earlier build wrote opens with the same layouts, even if a rule has changed.
-9. A journal with one file cut short or overwritten either shows every finished change or is
-   refused.
-10. A crash or a power cut alone never makes a journal be refused as damaged.
-11. No command brings in a machine or product name that looks like one in use.
-12. A load leaves the layout either as it was or with exactly the file's feeders, even after a
-    crash.
-13. Loading a layout's own export leaves it exactly as it was.
-14. Following a changeover's steps in order turns the first layout into the second, and never puts a
-    feeder in a taken slot.
-15. After a crash during a swap, either both feeders have traded places or neither has moved.
-16. A swap loses no reel, and leaves every other feeder where it was.
-17. A load never drops text that lies past the header's end, and spaces around a cell never change
-    what's loaded.
-18. After a change exits with 0, the journal that took it opens and shows it, unless its files are
-    harmed later.
-19. A whole backup that's put in place still opens.
+6. A load that's accepted gives the layout exactly the file's feeders, so a layout's own export
+   gives that layout again. A load never drops text that lies past the header's end, and spaces
+   around a cell never change what's loaded.
+7. Following a changeover's steps in order turns the first layout into the second, and never puts a
+   feeder in a taken slot.
+8. No command brings in a machine or product name that looks like one in use.
+9. A change that exits with 0 is never lost, even if others work at the same time. The journal that
+   took it opens and shows it, unless its files are harmed later.
+10. After a crash or a power cut at any moment, the journal isn't refused as damaged, and every
+    layout is exactly as some completed change left it. So no load or swap is ever half made.
+11. A journal with one file cut short or overwritten either shows every finished change or is
+    refused.
+12. A whole backup that's put in place still opens.
+13. A journal that an earlier build wrote opens with the same layouts, even if a rule has changed.
 
 ## Other rules that a user would notice
 - A machine's first layout fixes its banks, and a sister machine is one with the same banks. A
@@ -77,9 +73,10 @@
   A journal whose layouts have all been deleted is still a journal.
 - A file in the folder's place, or a link that leads nowhere, stops every command with exit code 3.
 - After exit code 3 a change wasn't made, unless the message says that it may or may not be saved.
-- On a full disk, the commands that only print still do, with exit code 0. If the journal has no
-  room to recover, every command warns on standard error that an earlier failed change may show now
-  and be gone after a power cut. The warning isn't on the sheet itself.
+- On a full disk that only refuses writes, the commands that only print still do, with exit code 0.
+  If it fails a sync, they exit with 3. If the journal has no room to recover, every command warns
+  on standard error that an earlier failed change may show now and be gone after a power cut. The
+  warning isn't on the sheet itself.
 - Commands on one folder wait their turn, with no time limit.
 - If a folder is replaced while a command waits its turn, the command uses the new one. If that
   happens as it opens the journal, it exits with 3, even if it only prints.
