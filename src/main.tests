@@ -2,62 +2,24 @@
 import file_details
 import io
 import random
+import sim
 import server/scenarios {
   CommandResult, check_all_or_nothing, check_concurrent, count_files_containing, main_host,
   power_loss, read_file_bytes, remove_file, run_command, set_disk_fault, write_file,
 }
-import sim
 import ./model { FileRow, Key, Machine, Model, Plan, Slip, Step }
-
-fn succeeds(arguments: Str) { expect run_command(arguments) == CommandResult {} }
-
-fn is_refused(arguments: Str, message: Str) {
-  expect run_command(arguments) == CommandResult { exit_code: 1, stderr: "feeders: {message}\n" }
+import ./tests/helpers/checkpoints { force_checkpoint, long_name, next_checkpoint }
+import ./tests/helpers/commands {
+  Write, finds_damage, finds_no_journal, header, is_refused, other_reads, radio_export, radio_sheet,
+  reads, revision, starts_journal, succeeds, with_crowded_radio, with_radio, with_three_feeders,
+  write_revision,
+}
+import ./tests/helpers/disk {
+  Files, file_bytes, files_in, live_file, restore, run_on_dying_disk, set_free_bytes,
 }
 
-// The first change in a folder says that it has started a journal there.
-fn starts_journal(arguments: Str, folder: Str = "data") {
-  note = "journal: layouts wasn't in {folder}, so a new empty one was created there\n"
-  expect run_command(arguments) == CommandResult { stderr: note }
-}
-
-// This keeps one of the radio's feeders, moves the other and adds two.
-const revision =
-  "Bank,Slot,Feeder,Reel\n1,1,single,R1\n1,2,single,C1\n1,3,double,J4\n2,2,single,C2\n"
-
-fn write_revision() { write_file("revision.csv", revision) }
-
-// Runs a test's commands on a machine where M1 has a radio layout with two feeders.
-fn with_radio(scene: fn()) {
-  scenarios.run(main, autostart: false, () => {
-    starts_journal("create M1 radio --banks 4,4")
-    succeeds("assign M1 radio 1:1 R1")
-    succeeds("assign M1 radio 1:2 J4 --double")
-    write_revision()
-    scene()
-  })
-}
-
-// A checkpoint is due after two records that hold this name, but not after one.
-const long_name: Text = "x".repeat(10 * 1024)
-
-// Has the journal make a checkpoint, and leaves the layouts as they were.
-fn force_checkpoint() {
-  succeeds("create spare {long_name} --banks 1")
-  succeeds("delete spare {long_name}")
-  expect count_files_containing(long_name) == 0
-}
-
-const radio_sheet = """
-  Setup sheet for radio on M1
-
-  Bank  Slots  Feeder  Reel
-  1     1      single  R1
-  1     2-3    double  J4
-  1     4      empty
-  2     1-4    empty
-
-  """
+// Runs a test's commands on a simulated machine that has no journal yet.
+pub fn on_new_machine(scene: fn()) { scenarios.run(main, autostart: false, scene) }
 
 test "the sheet shows the reels that earlier runs assigned" with scenarios {
   with_radio(() => {
@@ -104,7 +66,7 @@ test "a malformed command line exits with 2" with scenarios {
 const banks_advice = "feeders: --banks can only be given once, with a size for each bank, as in --banks 8,4 (see --help)\n"
 
 test "a second --banks doesn't drop the first" with scenarios {
-  scenarios.run(main, autostart: false, () => {
+  on_new_machine(() => {
     expect run_command("create M1 radio --banks 8 --banks 4")
       == CommandResult { exit_code: 2, stderr: banks_advice }
     finds_no_journal("list", "data")
@@ -125,7 +87,7 @@ test "a machine gets every bank that's typed, or nothing is made" (options: List
     typed.push(sizes)
   }
 
-  scenarios.run(main, autostart: false, () => {
+  on_new_machine(() => {
     outcome = run_command("--data new create {arguments}")
     if typed is [sizes] {
       expect outcome.exit_code == 0
@@ -162,7 +124,7 @@ test "a copy doesn't go to a machine that only looks like the sister" with scena
 }
 
 test "a slip of the shift key doesn't make a second machine" with scenarios {
-  scenarios.run(main, autostart: false, () => {
+  on_new_machine(() => {
     starts_journal("create M2 radio --banks 4")
     succeeds("copy M2 radio Süd")
     is_refused("copy Süd radio m2 --replace", "m2 looks like the machine M2, so use that spelling")
@@ -275,12 +237,6 @@ test "each folder has its own layouts" with scenarios {
   })
 }
 
-fn finds_no_journal(arguments: Str, folder: Str) {
-  advice = "Check the folder, or use create, which starts a journal"
-  message = "feeders: there's no journal in {folder}. {advice}\n"
-  expect run_command(arguments) == CommandResult { exit_code: 3, stderr: message }
-}
-
 test "the wrong folder isn't taken for an empty factory" with scenarios {
   with_radio(() => {
     finds_no_journal("list --data nowhere", "nowhere")
@@ -356,8 +312,6 @@ test "layouts are listed in order, until they're deleted" with scenarios {
   })
 }
 
-const radio_export = "Bank,Slot,Feeder,Reel\n1,1,single,R1\n1,2,double,J4\n"
-
 test "a layout is exported as CSV" with scenarios {
   with_radio(() => {
     expect run_command("export M1 radio") == CommandResult { stdout: radio_export }
@@ -391,11 +345,9 @@ test "a changeover is between two of one machine's products" with scenarios {
   })
 }
 
-const header = "Bank,Slot,Feeder,Reel\n"
-
 // Runs a test's commands where M1 has a radio layout that was loaded from a spreadsheet.
 fn with_loaded_radio(scene: fn()) {
-  scenarios.run(main, autostart: false, () => {
+  on_new_machine(() => {
     write_file(
       "radio.csv",
       "\u{feff}REEL,Maker,Bank,Slot,Feeder\r\nLED-red,,1,8,single\r\n"
@@ -488,7 +440,7 @@ test "a comma that isn't quoted doesn't cut a reel's name short" with scenarios 
 }
 
 test "a no-break space beside a quoted cell doesn't change the reel" with scenarios {
-  scenarios.run(main, autostart: false, () => {
+  on_new_machine(() => {
     starts_journal("create M1 radio --banks 8,4")
     input = header
       + "1,1,single,\u{a0}\"10k, 1%\"\n1,2,single,\u{3000}\"22k\"\u{a0}\n"
@@ -583,18 +535,6 @@ test "a preview prints what a load would change, and saves nothing" with scenari
   })
 }
 
-// Runs a test's commands where M1 has a radio layout in which just 1:6 and 1:7 are empty.
-fn with_crowded_radio(scene: fn()) {
-  scenarios.run(main, autostart: false, () => {
-    starts_journal("create M1 radio --banks 8,4")
-    input = header
-      + "1,1,single,10k\n1,2,single,LED-red\n1,3,double,USB-C\n1,5,single,100n\n1,8,single,1uF\n"
-      + "2,1,double,HDMI\n2,3,double,SD\n"
-    expect run_command("load M1 radio -", input) == CommandResult {}
-    scene()
-  })
-}
-
 test "feeders are swapped by either of their slots, within a bank or across two" with scenarios {
   with_crowded_radio(() => {
     succeeds("swap M1 radio 1:1 1:2")
@@ -650,38 +590,10 @@ test "a swap that leaves a double-width feeder no room says why, in either order
   })
 }
 
-// One of each kind of change. Several of them compete for a slot or for a layout.
-table Write | arguments: Str {
-  create    | "create M2 radio --banks 4,4"
-  assign    | "assign M1 radio 2:1 U1 --double"
-  move      | "move M1 radio 1:2 2:2"
-  swap      | "swap M1 radio 1:1 2:4"
-  remove    | "remove M1 radio 1:3"
-  copy_to   | "copy M1 radio M2"
-  delete    | "delete M1 radio --force"
-  load      | "load M1 radio revision.csv --replace"
-}
-
-// As `with_radio`, and with a third feeder, so that every Write is accepted.
-fn with_three_feeders(scene: fn()) {
-  with_radio(() => {
-    succeeds("assign M1 radio 2:4 U2")
-    scene()
-  })
-}
-
 // The tests below would still pass if one of them had nothing to save.
 test "each of those changes is accepted" with scenarios {
   with_three_feeders(() => succeeds(each(Write.all).arguments))
 }
-
-const reads: List<Text> = ["list", "sheet M1 radio", "sheet M2 radio"]
-
-const other_reads: List<Text> = [
-  "export M1 radio",
-  "changeover M1 radio radio",
-  "load M1 radio revision.csv --preview",
-]
 
 test "no command answers from a folder that it can't look in" with scenarios {
   with_radio(() => {
@@ -696,7 +608,7 @@ test "no command answers from a folder that it can't look in" with scenarios {
 }
 
 test "where there's no journal, only create makes anything or answers" with scenarios {
-  scenarios.run(main, autostart: false, () => {
+  on_new_machine(() => {
     (option, folder) = each(("", "data"), ("--data share", "share"), ("--data a/b", "a/b"))
     state = each("missing", "empty", "other files")
     write_revision()
@@ -760,11 +672,7 @@ test "a swap takes turns with a change to its feeders, or to the slot that it ne
 }
 
 test "whatever fails, the first change in a folder is made whole or not at all" with scenarios {
-  scenarios.run(
-    main,
-    autostart: false,
-    () => check_all_or_nothing("create M1 radio --banks 4,4", reads: reads),
-  )
+  on_new_machine(() => check_all_or_nothing("create M1 radio --banks 4,4", reads: reads))
 }
 
 test "whatever fails during a checkpoint, no layout is harmed" with scenarios {
@@ -777,26 +685,6 @@ test "whatever fails during a checkpoint, no layout is harmed" with scenarios {
       "data/layouts.0",
     ])
   })
-}
-
-// The log takes turns between two files. Each checkpoint goes to the other one, and empties this.
-fn live_file() -> Text {
-  if file_bytes("data/layouts.0").size > file_bytes("data/layouts.1").size {
-    "data/layouts.0"
-  } else {
-    "data/layouts.1"
-  }
-}
-
-fn file_bytes(path: Str) -> List<u8> { read_file_bytes(path) else panic("{path} is missing") }
-
-// Returns a command that will make a checkpoint, after this many earlier ones.
-fn next_checkpoint(earlier: Int) -> Text {
-  succeeds("copy M1 radio M2")
-  for _ in 0..earlier { force_checkpoint() }
-  succeeds("move M2 radio 1:2 2:2")  // Only the live file has this.
-  succeeds("create spare {long_name} --banks 1")
-  "delete spare {long_name}"
 }
 
 // The tests below would still pass if a change of sizes left them with no checkpoint to disturb.
@@ -886,15 +774,13 @@ test "a sheet that's printed during a change shows all of it or none" (write: Wr
 }
 
 test "two engineers can start a new folder at once" with scenarios {
-  scenarios.run(
-    main,
-    autostart: false,
-    () => check_concurrent("create M1 radio --banks 4", "create M2 radio --banks 8", reads: reads),
+  on_new_machine(
+    () => check_concurrent("create M1 radio --banks 4", "create M2 radio --banks 8", reads: reads)
   )
 }
 
 test "a list during a folder's first change finds no journal, or the layout" with scenarios {
-  scenarios.run(main, autostart: false, () => {
+  on_new_machine(() => {
     (first, second) = each(("list", Write.create.arguments), (Write.create.arguments, "list"))
     check_concurrent(first, second, reads: reads)
   })
@@ -974,11 +860,6 @@ test "a damaged or missing journal file is reported, and isn't taken for an empt
   })
 }
 
-fn finds_damage(arguments: Str) {
-  outcome = run_command(arguments)
-  expect outcome.exit_code == 3 and outcome.stderr.contains("the journal is damaged")
-}
-
 test "a file that's lost after a checkpoint is reported too" with scenarios {
   with_radio(() => {
     for _ in 0..each(1, 2) { force_checkpoint() }
@@ -1008,7 +889,7 @@ test "a checkpoint that's cut short or altered at any byte is reported" with sce
 
 test "a journal that has lost its end doesn't print a sheet" with scenarios {
   run_as_written()
-  scenarios.run(main, autostart: false, () => {
+  on_new_machine(() => {
     starts_journal("create M1 radio --banks 30,30,30,30")
     for at in 0..95 {
       succeeds("assign M1 radio {at / 30 + 1}:{at % 30 + 1} RC0402-{at.zero_pad(4)}")
@@ -1018,19 +899,6 @@ test "a journal that has lost its end doesn't print a sheet" with scenarios {
     finds_damage("list")
     finds_damage("sheet M1 radio")
   })
-}
-
-type Files = Map<Text, List<u8>>
-
-fn files_in(folder: Str) -> Files {
-  var files = main_host().edit_disk(disk => copy disk.files)
-  files.retain((path, _) => path.starts_with("{folder}/"))
-  files
-}
-
-fn restore(backup: Files) {
-  for path, _ in files_in("data") { remove_file(path) }
-  for path, contents in backup { write_file(path, contents) }
 }
 
 // Expects a command to answer as it did before some damage, or else to refuse and touch nothing.
@@ -1124,18 +992,6 @@ test "a sheet that was printed on a full disk still holds after a power cut" wit
   })
 }
 
-// Runs a command on a disk that stops taking writes after this many, until the command has ended.
-fn run_on_dying_disk(arguments: Str, working_calls: Int) -> CommandResult {
-  main_host().edit_disk(disk => { disk.failing_changes = [working_calls] + List.filled(99, 0) })
-  outcome = run_command(arguments)
-  main_host().edit_disk(disk => disk.failing_changes.clear())
-  outcome
-}
-
-fn set_free_bytes(count: Int) {
-  main_host().edit_disk(disk => { disk.free_bytes = count })
-}
-
 fn warns_of_power_cut(outcome: CommandResult) -> Bool {
   outcome.stderr.contains("may show now and be gone after a power cut")
 }
@@ -1178,7 +1034,7 @@ test "if there's no room to protect it, the sheet prints with a warning" with sc
 // An engineer learns whether a change was saved from the sheet, from the list or by repeating it.
 test "whatever a command says of a change in doubt holds after a power cut, unless it warns"
     with scenarios {
-  scenarios.run(main, autostart: false, () => {
+  on_new_machine(() => {
     // With this name each record reaches a new block, which a failed sync loses for good.
     product = "x".repeat(4096)
     starts_journal("create M1 {product} --banks 4,4")
@@ -1423,7 +1279,7 @@ fn sample_layouts(machine: Str = "m1", product: Str = "Radio") -> Text {
 
 test "a journal that an earlier build wrote opens as it was, and takes more changes"
     with scenarios {
-  scenarios.run(main, autostart: false, () => {
+  on_new_machine(() => {
     write_sample(each("changes", "checkpoint"))
     printed = sample("printed.txt").utf8_lossy()
     expect run_command("list").stderr == ""
@@ -1436,7 +1292,7 @@ test "a journal that an earlier build wrote opens as it was, and takes more chan
 }
 
 test "both of the look-alike names in such a journal can still be used" with scenarios {
-  scenarios.run(main, autostart: false, () => {
+  on_new_machine(() => {
     write_sample(each("changes", "checkpoint"))
     succeeds("copy M2 radio m1")
     succeeds("copy m1 Radio M1 --replace")
@@ -1449,7 +1305,7 @@ test "both of the look-alike names in such a journal can still be used" with sce
 
 test "an earlier build's journal is protected from its next change on" with scenarios {
   run_as_written()
-  scenarios.run(main, autostart: false, () => {
+  on_new_machine(() => {
     write_sample(each("changes", "checkpoint"))
     older = files_in("data").values()
     succeeds("assign M1 radio 2:1 U9")
@@ -1458,7 +1314,7 @@ test "an earlier build's journal is protected from its next change on" with scen
 }
 
 test "whatever fails, that change is all or nothing" with scenarios {
-  scenarios.run(main, autostart: false, () => {
+  on_new_machine(() => {
     write_sample("changes")
 
     // A run that stops short of the journal's first receipt leaves it to the next change.
@@ -1470,7 +1326,7 @@ test "whatever fails, that change is all or nothing" with scenarios {
 
 test "a change doesn't lock everyone out of a journal that has lost its smaller file"
     with scenarios {
-  scenarios.run(main, autostart: false, () => {
+  on_new_machine(() => {
     starts_journal("create M1 radio --banks 8,4")
     succeeds("assign M1 radio 1:1 A")
     remove_file("data/layouts.1")
@@ -1482,7 +1338,7 @@ test "a change doesn't lock everyone out of a journal that has lost its smaller 
 }
 
 test "nor out of an earlier build's" with scenarios {
-  scenarios.run(main, autostart: false, () => {
+  on_new_machine(() => {
     write_sample("changes")
     remove_file("data/layouts.0")
     succeeds("create NEW p --banks 4")
@@ -1492,7 +1348,7 @@ test "nor out of an earlier build's" with scenarios {
 }
 
 test "one that has lost its larger file is refused, and left as it is" with scenarios {
-  scenarios.run(main, autostart: false, () => {
+  on_new_machine(() => {
     write_sample("changes")
     remove_file("data/layouts.1")
     found = files_in("data")
@@ -1551,7 +1407,7 @@ test "whatever its files have lost, a journal shows a change that it took, or is
 const invisible_names = embed "../old_journals/73a5e8a/"
 
 test "a layout with invisible characters in its names can still be used" with scenarios {
-  scenarios.run(main, autostart: false, () => {
+  on_new_machine(() => {
     for (file, contents) in invisible_names { write_file("data/{file}", contents) }
     layout = "\u{feff}M1 radio\u{200b}"
     force_checkpoint()
@@ -1577,7 +1433,7 @@ test "a layout with invisible characters in its names can still be used" with sc
 const emptied = embed "../old_journals/649f48f/"
 
 test "an earlier build's journal of no layouts is still a journal" with scenarios {
-  scenarios.run(main, autostart: false, () => {
+  on_new_machine(() => {
     for (file, contents) in emptied { write_file("data/{file}", contents) }
     expect run_command("list") == CommandResult { stdout: "There are no layouts.\n" }
     succeeds("create M1 radio --banks 4")
@@ -1594,7 +1450,7 @@ const with_loads = embed "../old_journals/b6b3fa6/"
 const with_swaps = embed "../old_journals/1ef4d4e/"
 
 test "a journal that an earlier build wrote with a receipt opens as it was" with scenarios {
-  scenarios.run(main, autostart: false, () => {
+  on_new_machine(() => {
     journal = each("changes/", "checkpoint/")
     var printed = ""
     for (path, contents) in each(with_receipts[..], with_loads[..], with_swaps[..]) {
@@ -1615,7 +1471,7 @@ type Event = command(Step) | checkpoint | power_cut
 // Returns each command's name with its exit code, as in "move 1".
 fn compare_with_model(events: [Event]) -> Set<Text> {
   var outcomes = Set<Text>()
-  scenarios.run(main, autostart: false, () => {
+  on_new_machine(() => {
     starts_journal("create m1 radio --banks 3,3")
     succeeds("create m2 radio --banks 3,3")
     var expected = Model {}
