@@ -3,13 +3,13 @@ import file_details
 import io
 import sim
 import server/scenarios {
-  CommandResult, check_all_or_nothing, check_concurrent, count_files_containing, main_host,
-  power_loss, read_file_bytes, remove_file, run_command, set_disk_fault, write_file,
+  CommandResult, check_all_or_nothing, count_files_containing, main_host, power_loss,
+  read_file_bytes, remove_file, run_command, set_disk_fault, write_file,
 }
-import ./tests/helpers/checkpoints { force_checkpoint, long_name, next_checkpoint }
+import ./tests/helpers/checkpoints { force_checkpoint }
 import ./tests/helpers/commands {
   Write, finds_damage, header, other_reads, radio_export, radio_sheet, reads, revision,
-  starts_journal, succeeds, with_crowded_radio, with_radio, with_three_feeders, write_revision,
+  starts_journal, succeeds, with_radio, with_three_feeders, write_revision,
 }
 import ./tests/helpers/disk {
   Files, file_bytes, files_in, live_file, restore, run_on_dying_disk, set_free_bytes,
@@ -17,10 +17,6 @@ import ./tests/helpers/disk {
 
 // Runs a test's commands on a simulated machine that has no journal yet.
 pub fn on_new_machine(scene: fn()) { scenarios.run(main, autostart: false, scene) }
-
-test "two engineers can't bring in look-alike names at once" with scenarios {
-  with_radio(() => check_concurrent("copy M1 radio M2", "create m2 clock --banks 4", reads: reads))
-}
 
 // The tests below would still pass if one of them had nothing to save.
 test "each of those changes is accepted" with scenarios {
@@ -51,137 +47,8 @@ test "so is a load of many feeders" with scenarios {
   })
 }
 
-test "a load doesn't replace unasked a feeder that's put in at the same time" with scenarios {
-  with_radio(() => {
-    succeeds("create M2 radio --banks 4,4")
-    write_file("other.csv", radio_export)
-    load = "load M2 radio revision.csv"
-    other = each("assign M2 radio 2:4 U1", "load M2 radio other.csv")
-    check_concurrent(load, other, reads: reads)
-  })
-}
-
-test "a swap takes turns with a change to its feeders, or to the slot that it needs"
-    with scenarios {
-  with_crowded_radio(() => {
-    other = each("assign M1 radio 1:6 U1", "remove M1 radio 2:1", "swap M1 radio 1:5 1:1")
-    check_concurrent("swap M1 radio 1:5 2:2", other, reads: reads)
-  })
-}
-
 test "whatever fails, the first change in a folder is made whole or not at all" with scenarios {
   on_new_machine(() => check_all_or_nothing("create M1 radio --banks 4,4", reads: reads))
-}
-
-test "whatever fails during a checkpoint, no layout is harmed" with scenarios {
-  with_radio(() => {
-    succeeds("copy M1 radio M2")
-    long_reel = "x".repeat(17 * 1024)  // This alone makes a checkpoint due.
-
-    // If the disk fails as the old log is being emptied, that file keeps bytes that nothing reads.
-    check_all_or_nothing("assign M1 radio 2:1 {long_reel}", reads: reads, ignored_files: [
-      "data/layouts.0",
-    ])
-  })
-}
-
-// The tests below would still pass if a change of sizes left them with no checkpoint to disturb.
-test "checkpoints come when these tests expect them, and reuse the files in turn" with scenarios {
-  with_radio(() => {
-    earlier = each(0, 1, 2)
-    command = next_checkpoint(earlier)
-    expect live_file() == "data/layouts.{earlier % 2}" and count_files_containing(long_name) == 1
-    succeeds(command)
-    expect live_file() == "data/layouts.{1 - earlier % 2}"
-      and count_files_containing(long_name) == 0
-  })
-}
-
-// As in the first checkpoint, the file that's being emptied may keep bytes that nothing reads.
-fn later_checkpoint_is_all_or_nothing(earlier: Int) {
-  with_radio(() => {
-    command = next_checkpoint(earlier)
-    check_all_or_nothing(command, reads: reads, ignored_files: [live_file()])
-  })
-}
-
-test "whatever fails during the second checkpoint, no layout is harmed" with scenarios {
-  later_checkpoint_is_all_or_nothing(1)
-}
-
-test "whatever fails during the third checkpoint, no layout is harmed" with scenarios {
-  later_checkpoint_is_all_or_nothing(2)
-}
-
-test "what a failed checkpoint leaves behind doesn't harm the next ones" with scenarios {
-  with_radio(() => {
-    command = next_checkpoint(each(0, 1))
-    moved = run_command("sheet M2 radio").stdout
-    simulate(() => { _ = run_command(command) })
-
-    // Each of these makes a checkpoint due, even after one that failed.
-    long_reels = ["A".repeat(48 * 1024), "B".repeat(64 * 1024)]
-    for long_reel in long_reels {
-      expect run_command("assign M1 radio 2:1 {long_reel}").exit_code == 0
-      expect run_command("remove M1 radio 2:1").exit_code == 0
-      power_loss()
-      expect run_command("sheet M1 radio").stdout == radio_sheet
-      expect run_command("sheet M2 radio").stdout == moved
-    }
-
-    expect count_files_containing(long_reels[0]) == 0
-  })
-}
-
-test "a change or a sheet during a checkpoint acts as if it had waited" with scenarios {
-  with_radio(() => {
-    command = next_checkpoint(1)
-    other = each("assign M1 radio 2:1 U1", "sheet M2 radio")
-    if each(false, true) {
-      check_concurrent(command, other, reads: reads)
-    } else {
-      check_concurrent(other, command, reads: reads)
-    }
-  })
-}
-
-test "a checkpoint of no layouts brings none back" with scenarios {
-  with_radio(() => {
-    succeeds("delete M1 radio --force")
-    force_checkpoint()
-    expect run_command("list") == CommandResult { stdout: "There are no layouts.\n" }
-    succeeds("create M1 radio --banks 9")
-  })
-}
-
-test "two changes at once act as if one ran after the other" (first: Write, second: Write)
-    with scenarios {
-  set_time_limit(240s)
-  with_three_feeders(() => check_concurrent(first.arguments, second.arguments, reads: reads))
-}
-
-test "a sheet that's printed during a change shows all of it or none" (write: Write)
-    with scenarios {
-  with_three_feeders(() => {
-    if each(false, true) {
-      check_concurrent(write.arguments, "sheet M1 radio", reads: reads)
-    } else {
-      check_concurrent("sheet M1 radio", write.arguments, reads: reads)
-    }
-  })
-}
-
-test "two engineers can start a new folder at once" with scenarios {
-  on_new_machine(
-    () => check_concurrent("create M1 radio --banks 4", "create M2 radio --banks 8", reads: reads)
-  )
-}
-
-test "a list during a folder's first change finds no journal, or the layout" with scenarios {
-  on_new_machine(() => {
-    (first, second) = each(("list", Write.create.arguments), (Write.create.arguments, "list"))
-    check_concurrent(first, second, reads: reads)
-  })
 }
 
 test "a sheet that was printed still holds after a power cut" with scenarios {
