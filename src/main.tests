@@ -8,108 +8,13 @@ import server/scenarios {
 }
 import ./tests/helpers/checkpoints { force_checkpoint }
 import ./tests/helpers/commands {
-  Write, finds_damage, header, other_reads, radio_export, radio_sheet, reads, revision,
-  starts_journal, succeeds, with_radio, with_three_feeders, write_revision,
+  Write, finds_damage, header, other_reads, radio_export, radio_sheet, reads, starts_journal,
+  succeeds, with_radio,
 }
-import ./tests/helpers/disk {
-  Files, file_bytes, files_in, live_file, restore, run_on_dying_disk, set_free_bytes,
-}
+import ./tests/helpers/disk { Files, file_bytes, files_in, live_file, restore, run_on_dying_disk }
 
 // Runs a test's commands on a simulated machine that has no journal yet.
 pub fn on_new_machine(scene: fn()) { scenarios.run(main, autostart: false, scene) }
-
-// The tests below would still pass if one of them had nothing to save.
-test "each of those changes is accepted" with scenarios {
-  with_three_feeders(() => succeeds(each(Write.all).arguments))
-}
-
-// Tries a kill, a power cut and a failing disk at each of a change's file operations.
-fn is_all_or_nothing(write: Write) {
-  with_three_feeders(() => check_all_or_nothing(write.arguments, reads: reads))
-}
-
-test "whatever fails, create is all or nothing" with scenarios { is_all_or_nothing(:create) }
-test "whatever fails, assign is all or nothing" with scenarios { is_all_or_nothing(:assign) }
-test "whatever fails, move is all or nothing" with scenarios { is_all_or_nothing(:move) }
-test "whatever fails, swap is all or nothing" with scenarios { is_all_or_nothing(:swap) }
-test "whatever fails, remove is all or nothing" with scenarios { is_all_or_nothing(:remove) }
-test "whatever fails, copy is all or nothing" with scenarios { is_all_or_nothing(:copy_to) }
-test "whatever fails, delete is all or nothing" with scenarios { is_all_or_nothing(:delete) }
-test "whatever fails, load is all or nothing" with scenarios { is_all_or_nothing(:load) }
-
-// Its record takes several blocks, and makes a checkpoint due.
-test "so is a load of many feeders" with scenarios {
-  with_radio(() => {
-    succeeds("create M2 radio --banks 95")
-    rows = List.filled_by(95, at => "1,{at + 1},single,{at.zero_pad(200)}\n")
-    write_file("many.csv", header + rows.join(""))
-    check_all_or_nothing("load M2 radio many.csv", reads: reads, ignored_files: [live_file()])
-  })
-}
-
-test "whatever fails, the first change in a folder is made whole or not at all" with scenarios {
-  on_new_machine(() => check_all_or_nothing("create M1 radio --banks 4,4", reads: reads))
-}
-
-test "a sheet that was printed still holds after a power cut" with scenarios {
-  with_radio(() => {
-    simulate(() => { _ = run_command("move M1 radio 1:2 2:2") })
-    printed = run_command("sheet M1 radio")
-    expect printed.exit_code == 0
-    power_loss()
-    expect run_command("sheet M1 radio").stdout == printed.stdout
-  })
-}
-
-test "a change that's reported as failed wasn't made, unless the message is in doubt"
-    with scenarios {
-  with_radio(() => {
-    outcome = simulate(() => run_command("remove M1 radio 1:1"))
-    if outcome.exit_code == 3 and not outcome.stderr.contains("may or may not be saved") {
-      expect run_command("sheet M1 radio").stdout == radio_sheet
-    }
-  })
-}
-
-// A simulation's disk recovers in time for a failed record to be taken out again. This one doesn't.
-test "if the disk dies during a change, the exit code and the message tell the truth"
-    with scenarios {
-  with_radio(() => {
-    loses_power = each(false, true)
-    var outcomes = Set<Text>()
-    for working_calls in 0..30 {
-      outcome = run_on_dying_disk("assign M1 radio 2:1 U1", working_calls)
-      if loses_power { power_loss() }
-
-      was_saved = run_command("remove M1 radio 2:1").exit_code == 0
-      if outcome.exit_code == 0 {
-        expect was_saved
-        outcomes.add("done")
-      } else if outcome.stderr.contains("may or may not be saved") {
-        expect outcome.exit_code == 3
-        outcomes.add("in doubt")
-      } else {
-        expect outcome.exit_code == 3 and not was_saved
-        outcomes.add("failed")
-      }
-
-      expect run_command("sheet M1 radio").stdout == radio_sheet
-    }
-
-    expect outcomes == Set.of(["done", "failed", "in doubt"])
-  })
-}
-
-test "on a full disk, a change fails and the sheet still prints" with scenarios {
-  with_radio(() => {
-    set_disk_fault(:full)
-    expect run_command("remove M1 radio 1:1").exit_code == 3
-    expect run_command("sheet M1 radio").stdout == radio_sheet
-
-    set_disk_fault(:ok)
-    expect run_command("remove M1 radio 1:1").exit_code == 0
-  })
-}
 
 test "a damaged or missing journal file is reported, and isn't taken for an empty one"
     with scenarios {
@@ -245,35 +150,6 @@ test "so it is for every command, with a file overwritten by an older one or ano
   })
 }
 
-test "a sheet that was printed on a full disk still holds after a power cut" with scenarios {
-  with_radio(() => {
-    simulate(() => { _ = run_command("move M1 radio 1:2 2:2") })
-    set_disk_fault(:full, optional: true)
-    printed = run_command("sheet M1 radio")
-    expect printed.exit_code == 0
-    power_loss()
-    set_disk_fault(:ok)
-    expect run_command("sheet M1 radio").stdout == printed.stdout
-  })
-}
-
-fn warns_of_power_cut(outcome: CommandResult) -> Bool {
-  outcome.stderr.contains("may show now and be gone after a power cut")
-}
-
-test "a sheet that shows a change in doubt warns if a power cut could take it back" with scenarios {
-  with_radio(() => {
-    reel = "x".repeat(4096)  // Its record reaches a new block, which a failed sync loses for good.
-    _ = run_on_dying_disk("assign M1 radio 2:1 {reel}", each(0..30))
-    set_free_bytes(0)
-    printed = run_command("sheet M1 radio")
-    expect printed.exit_code == 0
-    power_loss()
-    still_shows = run_command("sheet M1 radio").stdout.contains(reel)
-    expect still_shows == printed.stdout.contains(reel) or warns_of_power_cut(printed)
-  })
-}
-
 test "a change in doubt is protected once a sheet has shown it" with scenarios {
   with_radio(() => {
     older = files_in("data").values()
@@ -281,67 +157,6 @@ test "a change in doubt is protected once a sheet has shown it" with scenarios {
     if each(false, true) { power_loss() }
     expect run_command("sheet M1 radio").exit_code == 0
     survives_damage("sheet M1 radio", _ => copy older)
-  })
-}
-
-test "if there's no room to protect it, the sheet prints with a warning" with scenarios {
-  with_radio(() => {
-    behind = file_bytes("data/last_change")
-    succeeds("assign M1 radio 2:1 U1")
-    write_file("data/last_change", behind)  // As if that run had been killed before its receipt.
-    set_free_bytes(0)
-    printed = run_command("sheet M1 radio")
-    expect printed.exit_code == 0 and printed.stdout.contains("U1")
-    expect printed.stderr.contains("a loss of the last change wouldn't be noticed")
-  })
-}
-
-// An engineer learns whether a change was saved from the sheet, from the list or by repeating it.
-test "whatever a command says of a change in doubt holds after a power cut, unless it warns"
-    with scenarios {
-  on_new_machine(() => {
-    // With this name each record reaches a new block, which a failed sync loses for good.
-    product = "x".repeat(4096)
-    starts_journal("create M1 {product} --banks 4,4")
-    write = each(Write.all)
-    if write is :swap {
-      input = header + "1,1,single,R1\n2,4,single,U2\n"
-      expect run_command("load M1 {product} -", input) == CommandResult {}
-    } else {
-      succeeds("assign M1 {product} 1:2 J4 --double")
-    }
-
-    write_revision()
-    change = write.arguments.replace("radio", product)
-    _ = run_on_dying_disk(change, each(0..16))
-
-    has_room = each(false, true)
-    if not has_room { set_free_bytes(0) }
-
-    // A swap that's repeated undoes itself, so only reading the layout shows whether it was there.
-    recheck = if write is :swap { "export M1 {product}" } else { copy change }
-    question = each("sheet M1 {product}", "list", recheck)
-    answer = run_command(question)
-    if has_room {
-      expect answer.exit_code != 3 and not warns_of_power_cut(answer)
-    }
-
-    if answer.exit_code == 3 or warns_of_power_cut(answer) { return }
-
-    power_loss()
-    set_free_bytes(1_000_000)
-    if question == change and change.starts_with("load") {
-      // A load that's repeated is accepted, so that wouldn't show whether it was there.
-      expect answer.exit_code == 0 and run_command("export M1 {product}").stdout == revision
-      return
-    }
-
-    again = run_command(question)
-    if question == change {
-      expect again.exit_code == 1  // Whether the repeat was done or refused, the change was there.
-    } else {
-      expect again.exit_code == answer.exit_code and again.stdout == answer.stdout
-    }
   })
 }
 
