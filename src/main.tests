@@ -9,6 +9,7 @@ import ./tests/helpers/commands {
   with_radio,
 }
 import ./tests/helpers/disk { Files, file_bytes, files_in, live_file, restore, run_on_dying_disk }
+import ./tests/helpers/samples { first_build, sample_text, write_sample }
 
 // Runs a test's commands on a simulated machine that has no journal yet.
 pub fn on_new_machine(scene: fn()) { scenarios.run(main, autostart: false, scene) }
@@ -157,54 +158,54 @@ test "a change in doubt is protected once a sheet has shown it" with scenarios {
   })
 }
 
-// These were written by old_journals/write.sh. If a new rule makes this test fail, it would lock a
-// floor out of its layouts or alter them, so keep the old rule for saved changes.
-const first_build = embed "../old_journals/27e0c95/"
-
-fn sample(name: Str) -> List<u8> {
-  (_, contents) = first_build.first_where(((path, _)) => path == name) else panic("no {name}")
-  contents
+// What old_journals/write.sh had each of these builds write. Where the later ones have M3 and
+// video, the first has names that look like M1 and radio.
+table Build     | folder: Str | has_receipt: Bool | machine: Str | product: Str {
+  first         | first_build | false             | "m1"         | "Radio"
+  with_receipts | "42ee1f5"   | true              | "M3"         | "video"
+  with_loads    | "b6b3fa6"   | true              | "M3"         | "video"
+  with_swaps    | "1ef4d4e"   | true              | "M3"         | "video"
 }
 
-fn write_sample(journal: Str) {
-  for file in ["layouts.0", "layouts.1"] { write_file("data/{file}", sample("{journal}/{file}")) }
-}
-
-// The first build's samples have look-alike names, which later builds can't write.
-fn sample_layouts(machine: Str = "m1", product: Str = "Radio") -> Text {
+// Expects the list and the sheets to be what that build printed.
+fn prints_as(build: Build) {
   var printed = run_command("list").stdout
   for layout in [
     "M1 radio",
     "M2 radio",
-    "M1 {product}",
-    "M2 {product}",
-    "{machine} {product}",
+    "M1 {build.product}",
+    "M2 {build.product}",
+    "{build.machine} {build.product}",
     "7 x",
     "'Linie Süd 2' '基板 A'",
   ] {
     printed += run_command("sheet {layout}").stdout
   }
 
-  printed
+  expect printed == sample_text("{build.folder}/printed.txt")
 }
 
+// If a new rule makes this test fail, it would lock a floor out of its layouts or alter them, so
+// keep the old rule for saved changes. It also fails if stamps are worked out differently, since
+// the receipts would then refuse their records.
 test "a journal that an earlier build wrote opens as it was, and takes more changes"
     with scenarios {
   on_new_machine(() => {
-    write_sample(each("changes", "checkpoint"))
-    printed = sample("printed.txt").utf8_lossy()
+    build = each(Build.all)
+    write_sample("{build.folder}/{each("changes", "checkpoint")}")
+    expect files_in("data").has("data/last_change") == build.has_receipt
     expect run_command("list").stderr == ""
-    expect sample_layouts() == printed
+    prints_as(build)
 
     // This build then checkpoints what the earlier one saved.
     force_checkpoint()
-    expect sample_layouts() == printed
+    prints_as(build)
   })
 }
 
 test "both of the look-alike names in such a journal can still be used" with scenarios {
   on_new_machine(() => {
-    write_sample(each("changes", "checkpoint"))
+    write_sample("{first_build}/{each("changes", "checkpoint")}")
     succeeds("copy M2 radio m1")
     succeeds("copy m1 Radio M1 --replace")
     succeeds("create m1 clock --banks 8,4,1")
@@ -217,7 +218,7 @@ test "both of the look-alike names in such a journal can still be used" with sce
 test "an earlier build's journal is protected from its next change on" with scenarios {
   run_as_written()
   on_new_machine(() => {
-    write_sample(each("changes", "checkpoint"))
+    write_sample("{first_build}/{each("changes", "checkpoint")}")
     older = files_in("data").values()
     succeeds("assign M1 radio 2:1 U9")
     survives_damage("sheet M1 radio", _ => copy older)
@@ -226,7 +227,7 @@ test "an earlier build's journal is protected from its next change on" with scen
 
 test "whatever fails, that change is all or nothing" with scenarios {
   on_new_machine(() => {
-    write_sample("changes")
+    write_sample("{first_build}/changes")
 
     // A run that stops short of the journal's first receipt leaves it to the next change.
     check_all_or_nothing("assign M1 radio 2:1 U9", reads: reads, ignored_files: [
@@ -250,17 +251,17 @@ test "a change doesn't lock everyone out of a journal that has lost its smaller 
 
 test "nor out of an earlier build's" with scenarios {
   on_new_machine(() => {
-    write_sample("changes")
+    write_sample("{first_build}/changes")
     remove_file("data/layouts.0")
     succeeds("create NEW p --banks 4")
     succeeds("delete NEW p")
-    expect sample_layouts() == sample("printed.txt").utf8_lossy()
+    prints_as(:first)
   })
 }
 
 test "one that has lost its larger file is refused, and left as it is" with scenarios {
   on_new_machine(() => {
-    write_sample("changes")
+    write_sample("{first_build}/changes")
     remove_file("data/layouts.1")
     found = files_in("data")
     finds_damage("create NEW p --banks 4")
@@ -284,42 +285,44 @@ fn partial_copies(whole: Files) -> List<Files> {
   copies
 }
 
+// Expects a `create` on each partial copy of data to be shown afterwards, or else to touch nothing.
+fn survives_partial_copies() {
+  product = each("p", "x".repeat(48 * 1024))  // The long one makes a checkpoint due.
+  for files in partial_copies(files_in("data")) {
+    restore(files)
+    outcome = run_command("create NEW {product} --banks 4")
+    if outcome.exit_code == 0 {
+      expect run_command("export NEW {product}") == CommandResult { stdout: header }
+    } else {
+      expect outcome.exit_code == 3 and outcome.stderr.contains("the journal is damaged")
+      expect files_in("data") == files
+    }
+  }
+}
+
 test "whatever its files have lost, a journal shows a change that it took, or is left as it is"
     with scenarios {
   run_as_written()
   with_radio(() => {
-    match each(0..5) {
-      3 => {
-        restore(Map())
-        write_sample("changes")
-      }
-      4 => {
-        restore(Map())
-        write_sample("checkpoint")
-      }
-      checkpoints => for _ in 0..checkpoints { force_checkpoint() }
-    }
-
-    product = each("p", "x".repeat(48 * 1024))  // The long one makes a checkpoint due.
-    for files in partial_copies(files_in("data")) {
-      restore(files)
-      outcome = run_command("create NEW {product} --banks 4")
-      if outcome.exit_code == 0 {
-        expect run_command("export NEW {product}") == CommandResult { stdout: header }
-      } else {
-        expect outcome.exit_code == 3 and outcome.stderr.contains("the journal is damaged")
-        expect files_in("data") == files
-      }
-    }
+    for _ in 0..each(0, 1, 2) { force_checkpoint() }
+    survives_partial_copies()
   })
 }
 
-// That build let a name hold invisible characters. It created this layout, and assigned one reel.
-const invisible_names = embed "../old_journals/73a5e8a/"
+test "whatever its files have lost, an old journal shows a change that it took, or is left as it is"
+    with scenarios {
+  run_as_written()
+  on_new_machine(() => {
+    write_sample("{first_build}/{each("changes", "checkpoint")}")
+    survives_partial_copies()
+  })
+}
 
 test "a layout with invisible characters in its names can still be used" with scenarios {
   on_new_machine(() => {
-    for (file, contents) in invisible_names { write_file("data/{file}", contents) }
+    // That build let a name hold invisible characters. It created this layout and assigned one
+    // reel.
+    write_sample("73a5e8a")
     layout = "\u{feff}M1 radio\u{200b}"
     force_checkpoint()
     expect run_command("sheet {layout}").stdout.contains("1     1      single  R\u{ad}1\n")
@@ -340,38 +343,11 @@ test "a layout with invisible characters in its names can still be used" with sc
   })
 }
 
-// That build created a layout and deleted it, and then made a checkpoint, which has no records.
-const emptied = embed "../old_journals/649f48f/"
-
 test "an earlier build's journal of no layouts is still a journal" with scenarios {
   on_new_machine(() => {
-    for (file, contents) in emptied { write_file("data/{file}", contents) }
+    // That build created a layout and deleted it, and then made a checkpoint, which has no records.
+    write_sample("649f48f")
     expect run_command("list") == CommandResult { stdout: "There are no layouts.\n" }
     succeeds("create M1 radio --banks 4")
-  })
-}
-
-// If the stamps of these records were worked out differently, their receipts would refuse them.
-const with_receipts = embed "../old_journals/42ee1f5/"
-
-// These have loads too.
-const with_loads = embed "../old_journals/b6b3fa6/"
-
-// And these have swaps.
-const with_swaps = embed "../old_journals/1ef4d4e/"
-
-test "a journal that an earlier build wrote with a receipt opens as it was" with scenarios {
-  on_new_machine(() => {
-    journal = each("changes/", "checkpoint/")
-    var printed = ""
-    for (path, contents) in each(with_receipts[..], with_loads[..], with_swaps[..]) {
-      if path.strip_prefix(journal) is some(file) { write_file("data/{file}", contents) }
-      if path == "printed.txt" { printed = contents.utf8_lossy() }
-    }
-
-    expect files_in("data").has("data/last_change")
-    expect sample_layouts("M3", "video") == printed
-    force_checkpoint()
-    expect sample_layouts("M3", "video") == printed
   })
 }
