@@ -1,5 +1,6 @@
 // The sample journals in old_journals/, each in a folder that's named after the commit of its
 // build.
+import server/scenarios { run_command }
 import ./disk { restore }
 
 const old_journals = embed "../../../old_journals/"
@@ -22,4 +23,31 @@ pub fn write_sample(folder: Str) {
 
   expect files.has("data/layouts.0") and files.has("data/layouts.1")
   restore(files)
+}
+
+// What old_journals/write.sh had each of these builds write. Where the later ones have M3 and
+// video, the first has names that look like M1 and radio.
+pub table Build | folder: Str | has_receipt: Bool | machine: Str | product: Str {
+  first         | first_build | false             | "m1"         | "Radio"
+  with_receipts | "42ee1f5"   | true              | "M3"         | "video"
+  with_loads    | "b6b3fa6"   | true              | "M3"         | "video"
+  with_swaps    | "1ef4d4e"   | true              | "M3"         | "video"
+}
+
+// Expects the list and the sheets to be what that build printed.
+pub fn prints_as(build: Build) {
+  var printed = run_command("list").stdout
+  for layout in [
+    "M1 radio",
+    "M2 radio",
+    "M1 {build.product}",
+    "M2 {build.product}",
+    "{build.machine} {build.product}",
+    "7 x",
+    "'Linie Süd 2' '基板 A'",
+  ] {
+    printed += run_command("sheet {layout}").stdout
+  }
+
+  expect printed == sample_text("{build.folder}/printed.txt")
 }
