@@ -1,8 +1,9 @@
 #!/bin/sh
 # Has a build write sample journals, for later builds to open. Usage: write.sh PROGRAM NEW_FOLDER
 #
-# Run it when a release can save something new, and add the folder to src/main.tests. Never rewrite
-# a folder that's here: it stands for the journals that are already on a factory floor.
+# Run it when a release can save something new, and add the folder to the table of builds in
+# src/tests/helpers/samples.tests. Never rewrite a folder that's here: it stands for the journals
+# that are already on a factory floor.
 set -eu
 
 program=$1

@@ -1,5 +1,5 @@
-// A plain model of the commands, for main.tests to compare the program with. It's written from
-// SPEC.md and NOTES.md, and shares no code with the program.
+// A plain model of the commands, which tests/against_model.tests compares the program with. It's
+// written from SPEC.md, README.md and NOTES.md, and shares no code with the program.
 pub type Machine = m1 | m2
 pub type Product = radio | clock
 pub data Key { machine: Machine, product: Product }
