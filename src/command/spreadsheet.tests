@@ -97,7 +97,7 @@ test "every kind of space acts as a plain one, even in a file that's malformed" 
   }
 }
 
-test "a header alone means no feeders" {
+test "a file that has only a header gives no feeders" {
   expect loaded(each(header, header.trim(), header + ",,,\n")).is_empty()
 }
 
@@ -114,7 +114,7 @@ fn refusal_of(contents: [u8]) -> FileRefusal? {
   none
 }
 
-test "each of the four columns has to be there once" {
+test "a header has to name each of the four columns once" {
   column = each(Column.all)
   expect refusal_of(header.replace(column.heading, "Other")) == FileRefusal.lacks(column)
   expect refusal_of("{column.name} ,{header}") == FileRefusal.repeats(column)
@@ -151,7 +151,7 @@ test "a row with text only in other columns isn't empty" {
   expect faults_in("Note,{header}remark\n") == [(2, :missing(:bank))]
 }
 
-test "text past the header is the reason, even if its comma has spoiled other cells" {
+test "a row is reported for text past the header, even if its comma has spoiled other cells" {
   expect faults_in("Reel,Bank,Slot,Feeder\nCAP 4,7uF,1,1,single\n") == [(2, :past_header)]
 }
 
@@ -196,7 +196,7 @@ test "a clash names the row that has the slot, and a bad row takes no slot" {
   ]
 }
 
-test "a name that the saved layout has is valid in any slot, but no other like it is" {
+test "a reel with an invisible character loads, in any slot, only if the saved layout has it" {
   saved = layout_of([placed(1, 1, :single, "R\u{ad}1")])
   expect read(header + "2,1,double,R\u{ad}1", saved).placements()
     == [placed(2, 1, :double, "R\u{ad}1")]
@@ -219,7 +219,7 @@ test "a layout's own export reads back as that layout" (placements: List<Placeme
   reads_back(layout)
 }
 
-test "so it does with any short name of awkward characters" {
+test "an export reads back with any short reel name of awkward characters" {
   run_as_written()
   pieces = ["", "a", ",", "\"", " ", "\u{a0}", "\u{feff}", "\u{200b}", "\\", "=", "'", "#"]
   for a in pieces {

@@ -50,7 +50,7 @@ test "a record that breaks the rules isn't replayed" {
   expect not replay(edit floor, bytes.encode(Record { changes: [:create(radio, [4]), assign(4)] }))
 }
 
-test "a journal with such a record is reported as damaged, and isn't read without it" {
+test "a journal with a record that breaks the rules is damaged, and isn't read without it" {
   edit_with([:create(radio, [4])]).commit()
   var log = wal.open_blocking("data", journal_name, _ => true)
   log.append(bytes.encode(Record { changes: [assign(4)] }))
