@@ -16,7 +16,7 @@ const journal_name = "layouts"
 const log_files: List<Text> = ["{journal_name}.0", "{journal_name}.1"]
 
 // Every run replays the journal, so it's compacted after a few hundred changes.
-const checkpoint_bytes = 16 * 1024
+pub const checkpoint_bytes = 16 * 1024
 
 data Record { changes: List<Change> }
 

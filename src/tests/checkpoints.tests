@@ -2,7 +2,9 @@
 import server/scenarios {
   CommandResult, check_all_or_nothing, count_files_containing, power_loss, run_command,
 }
-import ./helpers/checkpoints { force_checkpoint, long_name, next_checkpoint }
+import ./helpers/checkpoints {
+  force_checkpoint, long_name, longer_name, longest_names, next_checkpoint,
+}
 import ./helpers/commands { radio_sheet, reads, succeeds, with_radio }
 import ./helpers/disk { live_file }
 
@@ -19,6 +21,13 @@ test "checkpoints come when next_checkpoint expects them, and reuse the files in
   })
 }
 
+test "one reel with a name that's meant to make a checkpoint due does make one" with scenarios {
+  with_radio(() => {
+    succeeds("assign M1 radio 2:1 {each(longer_name, longest_names[0], longest_names[1])}")
+    expect live_file() == "data/layouts.1"
+  })
+}
+
 test "a checkpoint of no layouts brings none back" with scenarios {
   with_radio(() => {
     succeeds("delete M1 radio --force")
@@ -31,10 +40,9 @@ test "a checkpoint of no layouts brings none back" with scenarios {
 test "whatever fails during the first checkpoint, no layout is harmed" with scenarios {
   with_radio(() => {
     succeeds("copy M1 radio M2")
-    long_reel = "x".repeat(17 * 1024)  // This alone makes a checkpoint due.
 
     // If the disk fails as the old log is being emptied, that file keeps bytes that nothing reads.
-    check_all_or_nothing("assign M1 radio 2:1 {long_reel}", reads: reads, ignored_files: [
+    check_all_or_nothing("assign M1 radio 2:1 {longer_name}", reads: reads, ignored_files: [
       "data/layouts.0",
     ])
   })
@@ -62,9 +70,7 @@ test "what a failed checkpoint leaves behind doesn't harm the next ones" with sc
     moved = run_command("sheet M2 radio").stdout
     simulate(() => { _ = run_command(command) })
 
-    // Each of these makes a checkpoint due, even after one that failed.
-    long_reels = ["A".repeat(48 * 1024), "B".repeat(64 * 1024)]
-    for long_reel in long_reels {
+    for long_reel in longest_names {
       expect run_command("assign M1 radio 2:1 {long_reel}").exit_code == 0
       expect run_command("remove M1 radio 2:1").exit_code == 0
       power_loss()
@@ -72,6 +78,6 @@ test "what a failed checkpoint leaves behind doesn't harm the next ones" with sc
       expect run_command("sheet M2 radio").stdout == moved
     }
 
-    expect count_files_containing(long_reels[0]) == 0
+    expect count_files_containing(longest_names[0]) == 0
   })
 }

@@ -1,6 +1,7 @@
 // A change is all or nothing under a kill, a power cut or a failing disk, and what a command has
 // said of it is true afterwards.
 import server/scenarios { check_all_or_nothing, power_loss, run_command, write_file }
+import ../storage/journal { checkpoint_bytes }
 import ../main { on_new_machine }
 import ./helpers/commands {
   Write, header, radio_sheet, reads, succeeds, with_radio, with_three_feeders,
@@ -30,7 +31,7 @@ test "whatever fails, load is all or nothing" with scenarios { is_all_or_nothing
 test "whatever fails, a load of many feeders is all or nothing" with scenarios {
   with_radio(() => {
     succeeds("create M2 radio --banks 95")
-    rows = List.filled_by(95, at => "1,{at + 1},single,{at.zero_pad(200)}\n")
+    rows = List.filled_by(95, at => "1,{at + 1},single,{at.zero_pad(checkpoint_bytes / 80)}\n")
     write_file("many.csv", header + rows.join(""))
     check_all_or_nothing("load M2 radio many.csv", reads: reads, ignored_files: [live_file()])
   })

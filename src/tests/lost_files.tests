@@ -1,7 +1,7 @@
 // A journal has lost whole files, or parts of several, as in an interrupted copy.
 import server/scenarios { CommandResult, remove_file, run_command }
 import ../main { on_new_machine }
-import ./helpers/checkpoints { force_checkpoint }
+import ./helpers/checkpoints { force_checkpoint, longest_names }
 import ./helpers/commands { finds_damage, header, starts_journal, succeeds, with_radio }
 import ./helpers/disk { Files, files_in, live_file, restore }
 import ./helpers/samples { first_build, prints_as, write_sample }
@@ -66,7 +66,7 @@ fn partial_copies(whole: Files) -> List<Files> {
 
 // Expects a `create` on each partial copy of data to be shown afterwards, or else to touch nothing.
 fn survives_partial_copies() {
-  product = each("p", "x".repeat(48 * 1024))  // The long one makes a checkpoint due.
+  product = each("p", longest_names[0])  // The long one makes a checkpoint due.
   for files in partial_copies(files_in("data")) {
     restore(files)
     outcome = run_command("create NEW {product} --banks 4")

@@ -6,6 +6,7 @@ import server/scenarios {
   CommandResult, count_files_containing, main_host, remove_file, run_command, set_disk_fault,
   write_file,
 }
+import ./helpers/checkpoints { longer_name }
 import ./helpers/commands { radio_export, radio_sheet, succeeds, with_radio }
 import ./helpers/disk { Files, file_bytes, files_in, restore }
 
@@ -98,7 +99,7 @@ test "whenever a backup is put in place, both folders open, and a finished chang
     with scenarios {
   run_as_written()
   with_backup((backup, in_backup) => {
-    reel = each("B", "x".repeat(17 * 1024))  // The long one makes a checkpoint due.
+    reel = each("B", longer_name)  // The long one makes a checkpoint due.
     row = "2,2,single,{reel}\n"
     in_original = exported_from("data")
     restore_during("assign M1 radio 2:2 {reel}", backup, (outcome, aside, live) => {

@@ -1,9 +1,21 @@
 // Helpers that make the journal write a checkpoint.
 import server/scenarios { count_files_containing }
+import ../../storage/journal { checkpoint_bytes }
 import ./commands { succeeds }
 
-// A checkpoint is due after two records that hold this name, but not after one.
-pub const long_name: Text = "x".repeat(10 * 1024)
+// A checkpoint is due once the log has grown by `checkpoint_bytes`, or by the size of the last
+// checkpoint if that's more. So it's due after two records that hold this name, but not after one.
+pub const long_name: Text = "x".repeat(checkpoint_bytes * 5 / 8)
+
+// One record that holds this name makes a checkpoint due, if the last one was small.
+pub const longer_name: Text = "x".repeat(checkpoint_bytes + 1024)
+
+// The first of these makes one due even after a checkpoint that failed, or that held one of the
+// names above. The second does so after a checkpoint that held the first.
+pub const longest_names: List<Text> = [
+  "A".repeat(3 * checkpoint_bytes),
+  "B".repeat(4 * checkpoint_bytes),
+]
 
 // Has the journal make a checkpoint, and leaves the layouts as they were.
 pub fn force_checkpoint() {
