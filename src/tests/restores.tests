@@ -53,32 +53,58 @@ test "a backup that's moved into place during a change isn't spoiled" with scena
   })
 }
 
-// Runs a command on a copy of data once for each of its file operations, and puts `backup` in that
-// copy's place just before the operation. Passes on the outcome, and where the two folders are now.
-fn restore_during(arguments: Str, backup: Files, check: fn(CommandResult, Str, Str)) {
-  is_linked = each(false, true)
-  original = files_in("data")
+// The folder that a command is given, where that's put aside, and where a backup waits.
+data Folders { live: Text, aside: Text, spare: Text }
+
+// Runs a command once for each of its file operations, in new folders that `set_up` fills, and
+// calls `interrupt` just before that operation.
+fn at_each_file_operation(
+  arguments: Str,
+  set_up: fn(Folders),
+  interrupt: fn(Folders),
+  check: fn(CommandResult, Folders),
+) {
   for operation in 1..1000 {
-    (live, aside, spare) = ("live{operation}", "aside{operation}", "spare{operation}")
-    write_copy(original, if is_linked { aside } else { live })
-    write_copy(backup, spare)
-    if is_linked { point_link(live, aside) }
-    (outcome, restored) = sim.pause_at_file_operation(
+    folders = Folders {
+      live: "live{operation}",
+      aside: "aside{operation}",
+      spare: "spare{operation}",
+    }
+
+    set_up(folders)
+    (outcome, interrupted) = sim.pause_at_file_operation(
       operation,
       1m,
-      () => run_command("--data {live} {arguments}"),
-      _ => if is_linked {
-        point_link(live, spare)
-      } else {
-        move_folder(live, aside)
-        move_folder(spare, live)
-      },
+      () => run_command("--data {folders.live} {arguments}"),
+      _ => interrupt(folders),
     )
-    if restored is none { return }
-    check(outcome, aside, live)
+    if interrupted is none { return }
+    check(outcome, folders)
   }
 
   panic("the command has more file operations than were tried")
+}
+
+// Runs a command on a copy of data, and moves or links `backup` into that copy's place at each of
+// its file operations. Passes on the outcome, and where the copy and the backup are now.
+fn restore_during(arguments: Str, backup: Files, check: fn(CommandResult, Str, Str)) {
+  is_linked = each(false, true)
+  original = files_in("data")
+  at_each_file_operation(
+    arguments,
+    set_up: folders => {
+      write_copy(original, if is_linked { folders.aside } else { folders.live })
+      write_copy(backup, folders.spare)
+      if is_linked { point_link(folders.live, folders.aside) }
+    },
+    interrupt: folders => if is_linked {
+      point_link(folders.live, folders.spare)
+    } else {
+      move_folder(folders.live, folders.aside)
+      move_folder(folders.spare, folders.live)
+    },
+    check: (outcome, folders) => check(outcome, folders.aside, folders.live),
+  )
 }
 
 // The backup is older than the journal that it replaces, the same, or newer.
@@ -157,20 +183,16 @@ test "a folder that's moved aside isn't made anew in a backup's way, but at one 
   run_as_written()
   with_radio(() => {
     var remade = 0, outcomes = Set<Int>()
-    for operation in 1..1000 {
-      (live, aside) = ("live{operation}", "aside{operation}")
-      write_copy(files_in("data"), live)
-      (outcome, moved) = sim.pause_at_file_operation(
-        operation,
-        1m,
-        () => run_command("--data {live} assign M1 radio 2:2 B"),
-        _ => move_folder(live, aside),
-      )
-      if moved is none { break }
-      outcomes.add(outcome.exit_code)
-      expect exported_from(aside).contains("2,2,single,B") == (outcome.exit_code == 0)
-      if main_host().edit_disk(disk => disk.is_folder(live)) { remade += 1 }
-    }
+    at_each_file_operation(
+      "assign M1 radio 2:2 B",
+      set_up: folders => write_copy(files_in("data"), folders.live),
+      interrupt: folders => move_folder(folders.live, folders.aside),
+      check: (outcome, folders) => {
+        outcomes.add(outcome.exit_code)
+        expect exported_from(folders.aside).contains("2,2,single,B") == (outcome.exit_code == 0)
+        if main_host().edit_disk(disk => disk.is_folder(folders.live)) { remade += 1 }
+      },
+    )
 
     expect outcomes == Set.of([0, 3]) and remade == 1
   })
