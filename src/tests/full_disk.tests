@@ -2,7 +2,7 @@
 import server/scenarios { CommandResult, power_loss, run_command, set_disk_fault, write_file }
 import ../main { on_new_machine }
 import ./helpers/commands {
-  Write, header, radio_sheet, revision, starts_journal, succeeds, with_radio, write_revision,
+  Write, radio_export, radio_sheet, revision, starts_journal, succeeds, with_radio, write_revision,
 }
 import ./helpers/disk { file_bytes, run_on_dying_disk, set_free_bytes }
 
@@ -42,68 +42,72 @@ test "if there's no room to bring last_change up to date, the sheet prints with 
   })
 }
 
+// A record that holds this name reaches a new block, which a failed sync loses for good.
+const block_name: Text = "x".repeat(4096)
+
 fn warns_of_power_cut(outcome: CommandResult) -> Bool {
   outcome.stderr.contains("may show now and be gone after a power cut")
 }
 
 test "a sheet that shows a change in doubt warns if a power cut could take it back" with scenarios {
   with_radio(() => {
-    reel = "x".repeat(4096)  // Its record reaches a new block, which a failed sync loses for good.
-    _ = run_on_dying_disk("assign M1 radio 2:1 {reel}", each(0..30))
+    _ = run_on_dying_disk("assign M1 radio 2:1 {block_name}", each(0..30))
     set_free_bytes(0)
     printed = run_command("sheet M1 radio")
     expect printed.exit_code == 0
     power_loss()
-    still_shows = run_command("sheet M1 radio").stdout.contains(reel)
-    expect still_shows == printed.stdout.contains(reel) or warns_of_power_cut(printed)
+    still_shows = run_command("sheet M1 radio").stdout.contains(block_name)
+    expect still_shows == printed.stdout.contains(block_name) or warns_of_power_cut(printed)
   })
 }
 
-// An engineer learns whether a change was saved from the sheet, from the list or by repeating it.
-test "whatever a command says of a change in doubt holds after a power cut, unless it warns"
-    with scenarios {
-  on_new_machine(() => {
-    // With this name each record reaches a new block, which a failed sync loses for good.
-    product = "x".repeat(4096)
-    starts_journal("create M1 {product} --banks 4,4")
-    write = each(Write.all)
-    if write is :swap {
-      input = header + "1,1,single,R1\n2,4,single,U2\n"
-      expect run_command("load M1 {product} -", input) == CommandResult {}
-    } else {
-      succeeds("assign M1 {product} 1:2 J4 --double")
-    }
+// Turns a command for the radio into one for the product that's called `block_name`.
+fn with_block_name(arguments: Str) -> Text { arguments.replace("radio", block_name) }
 
+// Tries a change on a dying disk, and then asks a question, with or without room on the disk.
+// Unless that fails or warns, this cuts the power and passes the answer to `check`.
+fn ask_and_cut_power(write: Write, question: Str, check: fn(CommandResult)) {
+  on_new_machine(() => {
+    starts_journal("create M1 {block_name} --banks 4,4")
+    three_feeders = radio_export + "2,4,single,U2\n"
+    expect run_command("load M1 {block_name} -", three_feeders) == CommandResult {}
     write_revision()
-    change = write.arguments.replace("radio", product)
-    _ = run_on_dying_disk(change, each(0..16))
+    _ = run_on_dying_disk(with_block_name(write.arguments), each(0..16))
 
     has_room = each(false, true)
     if not has_room { set_free_bytes(0) }
-
-    // A swap that's repeated undoes itself, so only reading the layout shows whether it was there.
-    recheck = if write is :swap { "export M1 {product}" } else { copy change }
-    question = each("sheet M1 {product}", "list", recheck)
     answer = run_command(question)
-    if has_room {
-      expect answer.exit_code != 3 and not warns_of_power_cut(answer)
-    }
-
-    if answer.exit_code == 3 or warns_of_power_cut(answer) { return }
-
-    power_loss()
-    set_free_bytes(1_000_000)
-    if question == change and change.starts_with("load") {
-      // A load that's repeated is accepted, so that wouldn't show whether it was there.
-      expect answer.exit_code == 0 and run_command("export M1 {product}").stdout == revision
+    if answer.exit_code == 3 or warns_of_power_cut(answer) {
+      expect not has_room
       return
     }
 
+    power_loss()
+    set_free_bytes(1_000_000)
+    check(answer)
+  })
+}
+
+// An engineer learns whether a change was saved by printing the layout, or by repeating the change.
+test "what's printed of a change in doubt holds after a power cut, unless it warns" with scenarios {
+  question = with_block_name(each("sheet M1 radio", "list", "export M1 radio"))
+  ask_and_cut_power(each(Write.all), question, answer => {
     again = run_command(question)
-    if question == change {
-      expect again.exit_code == 1  // Whether the repeat was done or refused, the change was there.
-    } else {
-      expect again.exit_code == answer.exit_code and again.stdout == answer.stdout
-    }
+    expect again.exit_code == answer.exit_code and again.stdout == answer.stdout
+  })
+}
+
+// Whether the repeat was done or refused, the change is there, and so a third try is refused.
+test "a change in doubt that's been repeated is there after a power cut, unless it warns"
+    with scenarios {
+  write = each(Write.all.filter(kind => kind.is_refused_if_repeated))
+  change = with_block_name(write.arguments)
+  ask_and_cut_power(write, change, _ => { expect run_command(change).exit_code == 1 })
+}
+
+test "a load in doubt is accepted again, and is then there after a power cut, unless it warns"
+    with scenarios {
+  ask_and_cut_power(:load, with_block_name(Write.load.arguments), answer => {
+    expect answer.exit_code == 0 and run_command("export M1 {block_name}").stdout == revision
   })
 }

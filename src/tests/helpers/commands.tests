@@ -78,15 +78,15 @@ pub fn with_crowded_radio(scene: fn()) {
 }
 
 // One of each kind of change. Several of them compete for a slot or for a layout.
-pub table Write | arguments: Str {
-  create        | "create M2 radio --banks 4,4"
-  assign        | "assign M1 radio 2:1 U1 --double"
-  move          | "move M1 radio 1:2 2:2"
-  swap          | "swap M1 radio 1:1 2:4"
-  remove        | "remove M1 radio 1:3"
-  copy_to       | "copy M1 radio M2"
-  delete        | "delete M1 radio --force"
-  load          | "load M1 radio revision.csv --replace"
+pub table Write | arguments: Str                         | is_refused_if_repeated: Bool {
+  create        | "create M2 radio --banks 4,4"          | true
+  assign        | "assign M1 radio 2:1 U1 --double"      | true
+  move          | "move M1 radio 1:2 2:2"                | true
+  swap          | "swap M1 radio 1:1 2:4"                | false
+  remove        | "remove M1 radio 1:3"                  | true
+  copy_to       | "copy M1 radio M2"                     | true
+  delete        | "delete M1 radio --force"              | true
+  load          | "load M1 radio revision.csv --replace" | false
 }
 
 pub const reads: List<Text> = ["list", "sheet M1 radio", "sheet M2 radio"]
