@@ -9,6 +9,7 @@ import rules/floor { Change, LayoutId, LayoutRefusal }
 import rules/layout { Layout, SlotRefusal }
 import rules/slots { Feeder }
 import server/wal
+import storage/held_folder
 import storage/input
 import storage/journal
 import storage/receipt
@@ -49,7 +50,7 @@ pub fn from_command_line() -> u8 {
         "the change may or may not be saved, so check the sheet: {doubt.cause.operator_message()}",
       )
       journal.NoJournal(_) => report(exit_io_failed, messages.for_no_journal(folder))
-      journal.Replaced(_) => report(exit_io_failed, messages.for_replaced(folder))
+      held_folder.Replaced(_) => report(exit_io_failed, messages.for_replaced(folder))
       receipt.Unreadable(_) => report(exit_io_failed, messages.for_unreadable_receipt(folder))
       error.Error(e) if e.cause is :damaged => report(exit_io_failed, messages.for_damage(folder))
       error.Error(e) => report(exit_io_failed, e.operator_message())

@@ -2,7 +2,7 @@
 // whole edit, and a record that a crash cut short is dropped, so an edit is never half saved.
 pub module
 
-part checkpoint
+part checkpoint, replay
 
 import bytes { Bytes }
 import error
@@ -10,6 +10,7 @@ import io
 import rules/floor { Change, Floor, LayoutId, differs_only_in, is_allowed, is_made }
 import rules/layout { Layout }
 import server/wal
+import ./held_folder { HeldFolder }
 import ./receipt { Stamp }
 
 const journal_name = "layouts"
@@ -31,9 +32,8 @@ pub spec fn is_record_of(saved: [u8], changes: List<Change>) -> Bool {
 // Other edits and reads of the folder wait until it's finished.
 pub unique type Edit {
   log: wal.BlockingLog,
-  lock: io.Lock,
-  held: io.Folder,  // the one that has the log, wherever it's moved to
-  stamp: Stamp,     // of the records that the log has
+  folder: HeldFolder,
+  stamp: Stamp,  // of the records that the log has
   pub readonly draft: Floor,
   pub readonly changes: List<Change> = [],
 } must finish
@@ -44,45 +44,20 @@ pub data InDoubt { cause: error.Error }
 // The folder is missing, or is there without a journal.
 pub data NoJournal {}
 
-// The folder was moved away or replaced as its journal was being opened. No change was made.
-pub data Replaced {}
-
-// Opens an edit of the layouts in `folder`. If `may_start`, a missing folder or journal is made.
-pub fn begin(folder: Path, may_start: Bool) -> Edit {
-  if may_start { io.make_folders(folder) } else if not exists(folder) { fail NoJournal {} }
-  (held, lock) = wait_for_turn(folder)
-  (log, stamp, draft) = recover(held, folder, may_start) catch e {
-    // Files that were read from two different folders can look damaged.
-    check_in_place(held, folder)
-    fail e
-  }
-
-  Edit { log, lock, held, stamp, draft }
-}
-
-// Locks the folder. If another has taken its place during the wait, that's the one to use.
-fn wait_for_turn(folder: Path) -> (io.Folder, io.Lock) {
-  loop {
-    held = io.Folder.open_to_edit(folder)
-    lock = held.lock()
-    if is_in_place(held, folder) { return (held, lock) }
-  }
-}
-
-// The path is looked at last, so that the answer is as fresh as it can be.
-fn is_in_place(held: io.Folder, folder: Path) -> Bool {
-  held.stat() is some(own) and io.stat(folder) is some(there) and there.is_same_file(own)
-}
-
-fn check_in_place(held: io.Folder, folder: Path) {
-  if not is_in_place(held, folder) { fail Replaced {} }
+// Opens an edit of the layouts in the folder at `path`. If `may_start`, a missing folder or
+// journal is made.
+pub fn begin(path: Path, may_start: Bool) -> Edit {
+  if may_start { io.make_folders(path) } else if not exists(path) { fail NoJournal {} }
+  folder = HeldFolder.wait_for(path)
+  (log, stamp, draft) = folder.blaming_replacement(() => recover(folder, may_start))
+  Edit { log, folder, stamp, draft }
 }
 
 // Checks the log against the receipt, opens it, and finishes what a crashed run left undone.
-fn recover(held: io.Folder, folder: Path, may_start: Bool) -> (wal.BlockingLog, Stamp, Floor) {
-  if not has_journal(held.list_names()) {
+fn recover(folder: HeldFolder, may_start: Bool) -> (wal.BlockingLog, Stamp, Floor) {
+  if not has_journal(folder.files.list_names()) {
     if not may_start { fail NoJournal {} }
-    receipt.save(held, receipt.blank)
+    receipt.save(folder, receipt.blank)
   }
 
   finished = receipt.load(folder)
@@ -92,7 +67,7 @@ fn recover(held: io.Folder, folder: Path, may_start: Bool) -> (wal.BlockingLog, 
   // whose layouts were all deleted, but it has no receipt.
   if finished == receipt.blank and found == receipt.blank and not may_start { fail NoJournal {} }
 
-  (log, stamp, floor) = replay_log(held, folder)
+  (log, stamp, floor) = replay_log(folder)
 
   // The log needs room for a copy of itself to make sure of what a failed run left. Without it the
   // layouts can still be read, so that a full disk doesn't stop the line.
@@ -102,7 +77,7 @@ fn recover(held: io.Folder, folder: Path, may_start: Bool) -> (wal.BlockingLog, 
     )
   } else if finished is some(behind) and behind != stamp {
     // A run stopped short of its receipt. Its change shows from now on, so it mustn't be lost.
-    receipt.save(held, stamp) catch e {
+    receipt.save(folder, stamp) catch e {
       Log.line("journal: a loss of the last change wouldn't be noticed: {e}")
     }
   }
@@ -113,9 +88,9 @@ fn recover(held: io.Folder, folder: Path, may_start: Bool) -> (wal.BlockingLog, 
 // Returns the stamp of the log's records, and fails unless they go at least as far as `finished`.
 // This only reads, whereas opening a damaged log would cut off what's left of its end. It finds no
 // records if either of the log's files is missing, though the log may still open with the other's.
-fn check_log(folder: Path, finished: Stamp) -> Stamp {
+fn check_log(folder: HeldFolder, finished: Stamp) -> Stamp {
   var stamp = receipt.blank, has_finished = finished == receipt.blank
-  wal.read(folder, journal_name, record => {
+  wal.read(folder.path, journal_name, record => {
     stamp = stamp.after(record)
     if stamp == finished { has_finished = true }
     true
@@ -129,21 +104,21 @@ fn check_log(folder: Path, finished: Stamp) -> Stamp {
 }
 
 // Opens the log, and returns it with the stamp and the layouts of the very records that it holds.
-fn replay_log(held: io.Folder, folder: Path) -> (wal.BlockingLog, Stamp, Floor) {
-  had = held.list_names()
+fn replay_log(folder: HeldFolder) -> (wal.BlockingLog, Stamp, Floor) {
+  had = folder.files.list_names()
   var stamp = receipt.blank, floor = Floor.new()
 
   // The log can only be opened by its path, and makes a new folder if there's none there.
-  check_in_place(held, folder)
-  log = wal.open_blocking(folder, journal_name, record => {
+  folder.check_in_place()
+  log = wal.open_blocking(folder.path, journal_name, record => {
     stamp = stamp.after(record)
     receipt.is_stamp(record) or replay(edit floor, record)
   }) catch e {
     // The log makes a missing file anew before it finds that it can't do without the old one.
     if e.cause is :damaged {
       for name in log_files {
-        if not had.has(name) and held.stat(name) is some(made) and made.size == 0 {
-          held.remove(name)
+        if not had.has(name) and folder.files.stat(name) is some(made) and made.size == 0 {
+          folder.files.remove(name)
         }
       }
     }
@@ -152,7 +127,7 @@ fn replay_log(held: io.Folder, folder: Path) -> (wal.BlockingLog, Stamp, Floor) 
   }
 
   // From here on the log keeps to its open files, which have to be those beside the receipt.
-  check_in_place(held, folder)
+  folder.check_in_place()
   (log, stamp, floor)
 }
 
@@ -204,7 +179,7 @@ pub fn Edit.commit(take self) {
   claim before wal.BlockingLog.checkpoint_if_due(_, _) { is_confirmed() }
   claim before write_checkpoint(floor, _) { identical(floor, old @draft) }
 
-  Edit { log, lock, held, stamp, draft, changes } = take self
+  Edit { log, folder, stamp, draft, changes } = take self
   var open_log = log
   record = bytes.encode(Record { changes })
   open_log.append(record) catch e {
@@ -213,7 +188,7 @@ pub fn Edit.commit(take self) {
   }
 
   finished = stamp.after(record)
-  receipt.save(held, finished) catch e { fail InDoubt { cause: e.error() } }
+  receipt.save(folder, finished) catch e { fail InDoubt { cause: e.error() } }
 
   open_log.set_checkpoint_size(checkpoint_bytes)
   open_log.checkpoint_if_due(put => {
@@ -221,18 +196,18 @@ pub fn Edit.commit(take self) {
     put(bytes.encode(finished))
   })
 
-  close(open_log, lock)
+  close(open_log, folder)
 }
 
 pub fn Edit.cancel(take self) uses nothing {
-  Edit { log, lock, held: _held, .. } = take self
-  close(log, lock)
+  Edit { log, folder, .. } = take self
+  close(log, folder)
 }
 
 // The log goes first, or the next run could get the lock and find the log still open.
-fn close(take log: wal.BlockingLog, take lock: io.Lock) {
+fn close(take log: wal.BlockingLog, take folder: HeldFolder) {
   _ = take log
-  _ = take lock
+  _ = take folder
 }
 
 // Whether any edit has been begun in `folder`. Fails if it's a file, or a link that leads nowhere.
@@ -256,49 +231,8 @@ fn has_journal(names: [Text]) -> Bool {
 //
 // This opens the journal as an edit does, which syncs any record that a killed run left behind, or
 // warns that it can't. With just `wal.read`, a power cut could silently take back a printed sheet.
-pub fn read(folder: Path) -> Floor {
-  Edit { log, lock, held: _held, draft, .. } = begin(folder, may_start: false)
-  close(log, lock)
+pub fn read(path: Path) -> Floor {
+  Edit { log, folder, draft, .. } = begin(path, may_start: false)
+  close(log, folder)
   draft
-}
-
-// A saved change goes through the same rules as a new one, so no file can yield a bad layout.
-fn replay(edit floor: Floor, saved: [u8]) -> Bool {
-  // A command's record has the effect that the command had.
-  claim every change: Change {
-    if is_record_of(saved, [change]) {
-      result == is_allowed(change, old floor) and (not result or is_made(change, old floor, floor))
-    }
-  }
-
-  // A checkpoint's record gives back its layout.
-  claim every changes: List<Change>, id: LayoutId, layout: Layout {
-    if is_record_of(saved, changes)
-        and is_snapshot(changes, id, layout)
-        and is_allowed(:create(id, layout.banks), old floor) {
-      result and floor.layouts.get(id) == layout and differs_only_in(id, old floor, floor)
-    }
-  }
-
-  record = bytes.try_decode<Record>(saved) else return false
-  for at, change in record.changes {
-    invariant if at == 0 { identical(floor, old floor) }
-    invariant if at == 1 {
-      is_allowed(record.changes[0], old floor) and is_made(record.changes[0], old floor, floor)
-    }
-
-    invariant every id: LayoutId, layout: Layout {
-      if at > 0
-          and is_snapshot(record.changes, id, layout)
-          and is_allowed(:create(id, layout.banks), old floor) {
-        differs_only_in(id, old floor, floor)
-          and floor.layouts.get(id) is some(part)
-          and has_first_feeders(part, layout, at - 1)
-      }
-    }
-
-    floor.apply(change) catch _ { return false }
-  }
-
-  true
 }

@@ -6,6 +6,7 @@ pub module
 import bytes { Bytes }
 import io
 import xxh
+import ./held_folder { HeldFolder }
 
 // This sorts before the log's files, so that a copy which goes by name takes it first.
 pub const file_name = "last_change"
@@ -28,14 +29,18 @@ pub fn Stamp.after(self, record: [u8]) -> Stamp {
 // The receipt is there, but doesn't hold a stamp.
 pub data Unreadable {}
 
-// Returns none if there's no receipt, as in a journal that only earlier builds have changed.
-pub fn load(folder: Path) -> Stamp? {
-  saved = io.read("{folder}/{file_name}") catch io.Error { reason: :missing, .. } { return none }
+// Returns none if there's no receipt, as in a journal that only earlier builds have changed. This
+// goes by the path, as the log that it's compared with does, and so it follows a link.
+pub fn load(folder: HeldFolder) -> Stamp? {
+  saved = io.read("{folder.path}/{file_name}") catch io.Error { reason: :missing, .. } {
+    return none
+  }
+
   bytes.try_decode<Stamp>(saved) else fail Unreadable {}
 }
 
-// This takes an open folder, since by now its path may lead to a backup, which the stamp wouldn't
-// fit. Like the log's files, a receipt starts out private, and then keeps its owner and its mode.
-pub fn save(folder: io.Folder, stamp: Stamp) {
-  folder.save(file_name, bytes.encode(stamp), mode: 0o600)
+// This doesn't go by the path, which by now may lead to a backup that the stamp wouldn't fit. Like
+// the log's files, a receipt starts out private, and then keeps its owner and its mode.
+pub fn save(folder: HeldFolder, stamp: Stamp) {
+  folder.files.save(file_name, bytes.encode(stamp), mode: 0o600)
 }
