@@ -1,8 +1,10 @@
 // Keeps the layouts in a folder, as a journal of the changes that made them. Each record holds one
 // whole edit, and a record that a crash cut short is dropped, so an edit is never half saved.
+//
+// This file has edits, and opening.stet has `begin`, which opens one.
 pub module
 
-part checkpoint, replay
+part checkpoint, opening, replay
 
 import bytes { Bytes }
 import error
@@ -40,96 +42,6 @@ pub unique type Edit {
 
 // The disk failed in such a way that the next run may find the edit, whole, or may not.
 pub data InDoubt { cause: error.Error }
-
-// The folder is missing, or is there without a journal.
-pub data NoJournal {}
-
-// Opens an edit of the layouts in the folder at `path`. If `may_start`, a missing folder or
-// journal is made.
-pub fn begin(path: Path, may_start: Bool) -> Edit {
-  if may_start { io.make_folders(path) } else if not exists(path) { fail NoJournal {} }
-  folder = HeldFolder.wait_for(path)
-  (log, stamp, draft) = folder.blaming_replacement(() => recover(folder, may_start))
-  Edit { log, folder, stamp, draft }
-}
-
-// Checks the log against the receipt, opens it, and finishes what a crashed run left undone.
-fn recover(folder: HeldFolder, may_start: Bool) -> (wal.BlockingLog, Stamp, Floor) {
-  if not has_journal(folder.files.list_names()) {
-    if not may_start { fail NoJournal {} }
-    receipt.save(folder, receipt.blank)
-  }
-
-  finished = receipt.load(folder)
-  found = check_log(folder, finished else receipt.blank)
-
-  // A first change that failed has started nothing. An older journal with no records may be one
-  // whose layouts were all deleted, but it has no receipt.
-  if finished == receipt.blank and found == receipt.blank and not may_start { fail NoJournal {} }
-
-  (log, stamp, floor) = replay_log(folder)
-
-  // The log needs room for a copy of itself to make sure of what a failed run left. Without it the
-  // layouts can still be read, so that a full disk doesn't stop the line.
-  if not log.is_ok() {
-    Log.line(
-      "journal: disk full, so an earlier failed change may show now and be gone after a power cut"
-    )
-  } else if finished is some(behind) and behind != stamp {
-    // A run stopped short of its receipt. Its change shows from now on, so it mustn't be lost.
-    receipt.save(folder, stamp) catch e {
-      Log.line("journal: a loss of the last change wouldn't be noticed: {e}")
-    }
-  }
-
-  (log, stamp, floor)
-}
-
-// Returns the stamp of the log's records, and fails unless they go at least as far as `finished`.
-// This only reads, whereas opening a damaged log would cut off what's left of its end. It finds no
-// records if either of the log's files is missing, though the log may still open with the other's.
-fn check_log(folder: HeldFolder, finished: Stamp) -> Stamp {
-  var stamp = receipt.blank, has_finished = finished == receipt.blank
-  wal.read(folder.path, journal_name, record => {
-    stamp = stamp.after(record)
-    if stamp == finished { has_finished = true }
-    true
-  }) catch error.Error { cause: :missing, .. } {}
-
-  if not has_finished {
-    fail error.new_with_cause(500, "the log has lost its end", :damaged)
-  }
-
-  stamp
-}
-
-// Opens the log, and returns it with the stamp and the layouts of the very records that it holds.
-fn replay_log(folder: HeldFolder) -> (wal.BlockingLog, Stamp, Floor) {
-  had = folder.files.list_names()
-  var stamp = receipt.blank, floor = Floor.new()
-
-  // The log can only be opened by its path, and makes a new folder if there's none there.
-  folder.check_in_place()
-  log = wal.open_blocking(folder.path, journal_name, record => {
-    stamp = stamp.after(record)
-    receipt.is_stamp(record) or replay(edit floor, record)
-  }) catch e {
-    // The log makes a missing file anew before it finds that it can't do without the old one.
-    if e.cause is :damaged {
-      for name in log_files {
-        if not had.has(name) and folder.files.stat(name) is some(made) and made.size == 0 {
-          folder.files.remove(name)
-        }
-      }
-    }
-
-    fail e
-  }
-
-  // From here on the log keeps to its open files, which have to be those beside the receipt.
-  folder.check_in_place()
-  (log, stamp, floor)
-}
 
 // Adds a change to the edit, unless the rules refuse it.
 pub fn Edit.apply(edit self, take change: Change) {
@@ -208,23 +120,6 @@ pub fn Edit.cancel(take self) uses nothing {
 fn close(take log: wal.BlockingLog, take folder: HeldFolder) {
   _ = take log
   _ = take folder
-}
-
-// Whether any edit has been begun in `folder`. Fails if it's a file, or a link that leads nowhere.
-fn exists(folder: Path) -> Bool {
-  // This is asked first, since another run may make the folder just after the listing has failed.
-  has_entry = io.exists(folder)
-  names = io.list_names(folder) catch e {
-    if e.reason is :missing and not has_entry { return false }
-    fail e
-  }
-
-  has_journal(names)
-}
-
-// A journal is three files, and if some have been lost, that's for `begin` to report.
-fn has_journal(names: [Text]) -> Bool {
-  log_files.any(name => names.has(name)) or names.has(receipt.file_name)
 }
 
 // Returns the layouts as the last committed edit left them.

@@ -39,6 +39,12 @@ test "a missing or empty folder has no journal, and nor has one where nothing wa
   expect read("data") fails NoJournal {}
 }
 
+test "a first change that stopped short of its receipt has started a journal" {
+  edit_with([:create(radio, [4])]).commit()
+  receipt.save(HeldFolder.wait_for("data"), receipt.blank)
+  expect read("data").layouts.has(radio)
+}
+
 test "a record of changes is never skipped as a stamp" (changes: List<Change>, stamp: Stamp) {
   expect not receipt.is_stamp(bytes.encode(Record { changes }))
   expect receipt.is_stamp(bytes.encode(stamp))
