@@ -1,8 +1,9 @@
-// How a refusal, or a journal that is missing or damaged, is put to the engineer.
+// How a refusal, or trouble with the journal, is put to the engineer.
+import error
 import rules/floor { LayoutRefusal }
 import rules/layout { SlotRefusal }
+import rules/slots { banks_text }
 import storage/receipt
-import ./options { BankSizes }
 import ./spreadsheet { FileRefusal, RowFault }
 
 pub fn for_slot(refusal: SlotRefusal) -> Text {
@@ -26,7 +27,7 @@ pub fn for_layout(refusal: LayoutRefusal) -> Text {
     :no_such_layout(id) => "{id.machine} has no layout for {id.product}"
     :already_exists(id) => "{id.machine} already has a layout for {id.product}"
     :other_banks(machine, has, wanted) =>
-      "{machine} has banks of {BankSizes { sizes: has }} slots, not {BankSizes { sizes: wanted }}"
+      "{machine} has banks of {banks_text(has)} slots, not {banks_text(wanted)}"
     :copy_onto_itself(id) => "the layout is already on {id.machine}, so name another machine"
     :has_feeders(id) =>
       "the layout for {id.product} on {id.machine} still has feeders, so it takes --force"
@@ -61,6 +62,10 @@ fn for_row(fault: RowFault) -> Text {
     :refused(refusal, none) => for_slot(refusal)
     :refused(refusal, some(earlier)) => "{for_slot(refusal)}, from row {earlier}"
   }
+}
+
+pub fn for_doubt(cause: error.Error) -> Text {
+  "the change may or may not be saved, so check the sheet: {cause.operator_message()}"
 }
 
 pub fn for_no_journal(folder: Path) -> Text {

@@ -82,7 +82,7 @@ pub fn check_banks_given_once() {
 pub data BankSizes { sizes: Banks }
 
 pub BankSizes is Shown {
-  fn text(self) -> Text { @sizes.map(size => "{size}").join(",") }
+  fn text(self) -> Text { slots.banks_text(@sizes) }
 }
 
 pub BankSizes is FromText {

@@ -7,6 +7,7 @@ import io
 import system
 import rules/floor { Change, LayoutId, LayoutRefusal }
 import rules/layout { Layout, SlotRefusal }
+import rules/names { Name }
 import rules/slots { Feeder }
 import server/wal
 import storage/held_folder
@@ -45,10 +46,7 @@ pub fn from_command_line() -> u8 {
       SlotRefusal(refusal) => report(exit_refused, messages.for_slot(refusal))
       LayoutRefusal(refusal) => report(exit_refused, messages.for_layout(refusal))
       FileRefusal(refusal) => report_each(exit_refused, messages.for_file(refusal))
-      journal.InDoubt(doubt) => report(
-        exit_io_failed,
-        "the change may or may not be saved, so check the sheet: {doubt.cause.operator_message()}",
-      )
+      journal.InDoubt(doubt) => report(exit_io_failed, messages.for_doubt(doubt.cause))
       journal.NoJournal(_) => report(exit_io_failed, messages.for_no_journal(folder))
       held_folder.Replaced(_) => report(exit_io_failed, messages.for_replaced(folder))
       receipt.Unreadable(_) => report(exit_io_failed, messages.for_unreadable_receipt(folder))
@@ -144,41 +142,40 @@ fn carry_out(folder: Path, command: Command) {
       contents = input.read(file.path())
       id = LayoutId { machine, product }
       if flags.preview {
-        preview(folder, id, contents)
+        print_preview(folder, id, contents)
       } else {
         load(folder, id, contents, flags.replace)
       }
     }
     :delete(machine, product, delete) =>
       save(folder, :delete(LayoutId { machine, product }, delete.force))
-    :list => io.write_stdout(sheet.layout_list(journal.read(folder)))
-    :sheet(machine, product) => {
-      id = LayoutId { machine, product }
-      saved = journal.read(folder)
-      io.write_stdout(sheet.setup_sheet(id, saved.layout(id)))
-    }
-    :changeover(machine, from, to) => {
-      saved = journal.read(folder)
-      io.write_stdout(
-        sheet.changeover_sheet(
-          "Changeover from {from} to {to} on {machine}",
-          saved.layout(LayoutId { machine, product: from }),
-          saved.layout(LayoutId { machine, product: to }),
-        )
-      )
-    }
-    :export(machine, product) => {
-      saved = journal.read(folder)
-      io.write_stdout(spreadsheet.export(saved.layout(LayoutId { machine, product })))
-    }
+    :list => print_list(folder)
+    :sheet(machine, product) => print_sheet(folder, LayoutId { machine, product })
+    :changeover(machine, from, to) => print_changeover(folder, machine, from, to)
+    :export(machine, product) => print_export(folder, LayoutId { machine, product })
   }
 }
 
-fn preview(folder: Path, id: LayoutId, contents: [u8]) {
+fn print_list(folder: Path) { io.write_stdout(sheet.layout_list(journal.read(folder))) }
+
+fn print_sheet(folder: Path, id: LayoutId) {
+  saved = journal.read(folder)
+  io.write_stdout(sheet.setup_sheet(id, saved.layout(id)))
+}
+
+fn print_changeover(folder: Path, machine: Name, from: Name, to: Name) {
+  io.write_stdout(sheet.changeover_sheet(journal.read(folder), machine, from, to))
+}
+
+fn print_export(folder: Path, id: LayoutId) {
+  saved = journal.read(folder)
+  io.write_stdout(spreadsheet.export(saved.layout(id)))
+}
+
+fn print_preview(folder: Path, id: LayoutId, contents: [u8]) {
   saved = journal.read(folder)
   layout = saved.layout(id)
-  title = "Changes to {id.product} on {id.machine}"
-  io.write_stdout(sheet.changeover_sheet(title, layout, spreadsheet.read(contents, layout)))
+  io.write_stdout(sheet.preview_sheet(id, layout, spreadsheet.read(contents, layout)))
 }
 
 fn save(folder: Path, change: Change) {

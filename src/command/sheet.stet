@@ -1,11 +1,11 @@
 // The tables that the command prints: the setup sheet and the changeover that an operator follows,
-// and the list of layouts.
+// a load's preview, and the list of layouts.
 import unicode
 import rules/changeover { Changeover }
 import rules/floor { Floor, LayoutId }
 import rules/layout { Layout }
-import rules/slots { Placement, Slot }
-import ./options { BankSizes }
+import rules/names { Name }
+import rules/slots { Placement, Slot, banks_text }
 
 // Lists every slot in order. Empty ones are there too, so that a feeder left in one gets noticed.
 pub fn setup_sheet(id: LayoutId, layout: Layout) -> Text {
@@ -36,7 +36,21 @@ fn span(first: Int, last: Int) -> Text {
   if first == last { "{first}" } else { "{first}-{last}" }
 }
 
-pub fn changeover_sheet(title: Str, from: Layout, to: Layout) -> Text {
+// The steps that change a machine over from one of its products to another.
+pub fn changeover_sheet(floor: Floor, machine: Name, from: Name, to: Name) -> Text {
+  steps_sheet(
+    "Changeover from {from} to {to} on {machine}",
+    floor.layout(LayoutId { machine, product: from }),
+    floor.layout(LayoutId { machine, product: to }),
+  )
+}
+
+// What a load would change, in the form of a changeover.
+pub fn preview_sheet(id: LayoutId, saved: Layout, loaded: Layout) -> Text {
+  steps_sheet("Changes to {id.product} on {id.machine}", saved, loaded)
+}
+
+fn steps_sheet(title: Str, from: Layout, to: Layout) -> Text {
   Changeover { off, on, staying } = Changeover.between(from, to)
   var rows: List<List<Text>> = [["Step", "Bank", "Slots", "Feeder", "Reel", "Note"]]
   for at, partner in changeover.partners(off, on) {
@@ -63,12 +77,7 @@ pub fn layout_list(floor: Floor) -> Text {
   var rows: List<List<Text>> = [["Machine", "Product", "Banks", "Feeders"]]
   for id in floor.layouts.keys().sorted_by(id => (id.machine[..], id.product[..])) {
     layout = floor.layouts[id]
-    rows.push([
-      id.machine,
-      id.product,
-      "{BankSizes { sizes: layout.banks }}",
-      "{layout.feeders.size}",
-    ])
+    rows.push([id.machine, id.product, banks_text(layout.banks), "{layout.feeders.size}"])
   }
 
   unicode.format_table(rows, [])

@@ -27,7 +27,7 @@ test "a feeder can end at the largest slot number" {
   layout.assign(Slot { bank: 1, number: Int.max_value() - 1 }, Feeder { reel: "A", width: :double })
   expect setup_sheet(radio, layout)
     .ends_with("9223372036854775806-9223372036854775807  double  A\n")
-  expect changeover_sheet("", layout, Layout.new(layout.banks))
+  expect steps_sheet("", layout, Layout.new(layout.banks))
     .contains("9223372036854775806-9223372036854775807  double  A\n")
 }
 
@@ -44,7 +44,7 @@ fn drawn(bank: Str) -> Layout {
 }
 
 test "like feeders pair up in slot order, apart from those that stay or are left over" {
-  expect changeover_sheet("Title", drawn("AAAB....A.."), drawn("A...BABB.A.")) == """
+  expect steps_sheet("Title", drawn("AAAB....A.."), drawn("A...BABB.A.")) == """
     Title
 
     Step  Bank  Slots  Feeder  Reel  Note
@@ -64,7 +64,7 @@ test "like feeders pair up in slot order, apart from those that stay or are left
 }
 
 test "a reel doesn't stay, or get a note, if its width or its case changes" {
-  expect changeover_sheet("Title", drawn("A.B"), drawn("A+b")) == """
+  expect steps_sheet("Title", drawn("A.B"), drawn("A+b")) == """
     Title
 
     Step  Bank  Slots  Feeder  Reel  Note
@@ -79,6 +79,6 @@ test "a reel doesn't stay, or get a note, if its width or its case changes" {
 }
 
 test "with no steps, the table is its header alone" {
-  expect changeover_sheet("Title", drawn("A+B"), drawn("A+B"))
+  expect steps_sheet("Title", drawn("A+B"), drawn("A+B"))
     == "Title\n\nStep  Bank  Slots  Feeder  Reel  Note\n\nFeeders that stay: 2\n"
 }

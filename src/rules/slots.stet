@@ -55,6 +55,9 @@ spec fn comes_before(a: Slot, b: Slot) -> Bool {
   a.bank < b.bank or (a.bank == b.bank and a.number < b.number)
 }
 
+// Banks are written as their sizes, such as 8,4.
+pub fn banks_text(banks: Banks) -> Text { banks.map(size => "{size}").join(",") }
+
 pub Slot is Shown {
   fn text(self) -> Text { "{@bank}:{@number}" }
 }
