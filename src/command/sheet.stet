@@ -5,21 +5,22 @@ import rules/changeover { Changeover }
 import rules/floor { Floor, LayoutId }
 import rules/layout { Layout }
 import rules/names { Name }
-import rules/slots { Placement, Slot, banks_text }
+import rules/slots { Placement, banks_text }
 
 // Lists every slot in order. Empty ones are there too, so that a feeder left in one gets noticed.
 pub fn setup_sheet(id: LayoutId, layout: Layout) -> Text {
   var rows: List<List<Text>> = [["Bank", "Slots", "Feeder", "Reel"]]
-  starts_by_bank = layout.feeders.keys().group_by(start => start.bank)
+  placements = layout.placements()
+  var next = 0  // The feeders before this one are on the sheet.
   for index, size in layout.banks {
     bank = index + 1
-    starts: List<Slot> = starts_by_bank.get(bank) else []
     var listed = 0  // The bank's slots up to this one are on the sheet.
-    for start in starts.sorted_by(slot => slot.number) {
-      feeder = layout.feeders[start]
+    while placements.get(next) is some(placement) and placement.start.bank == bank {
+      Placement { start, feeder } = placement
       if listed < start.number - 1 { rows.push(empty_row(bank, listed + 1, start.number - 1)) }
-      listed = start.number - 1 + feeder.width.slots
+      listed = placement.last_number()
       rows.push(["{bank}", span(start.number, listed), feeder.width.name, feeder.reel])
+      next += 1
     }
 
     if listed < size { rows.push(empty_row(bank, listed + 1, size)) }
@@ -66,7 +67,7 @@ fn steps_sheet(title: Str, from: Layout, to: Layout) -> Text {
 
 fn step_row(step: Str, placement: Placement, note: Text?) -> List<Text> {
   Placement { start, feeder } = placement
-  taken = span(start.number, start.number - 1 + feeder.width.slots)
+  taken = span(start.number, placement.last_number())
   var row: List<Text> = [step, "{start.bank}", taken, feeder.width.name, feeder.reel]
   if note is some(words) { row.push(words) }
   row

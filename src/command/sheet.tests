@@ -1,4 +1,4 @@
-import rules/slots { Feeder, Width }
+import rules/slots { Feeder, Slot, Width }
 
 const radio = LayoutId { machine: "M1", product: "radio" }
 

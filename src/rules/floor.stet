@@ -52,9 +52,7 @@ pub fn Floor.layout(self, id: LayoutId) -> read Layout fails LayoutRefusal {
 pub fn Floor.apply(edit self, change: Change) fails LayoutRefusal | SlotRefusal {
   // A change that's refused changes nothing, and no change alters another layout.
   claim if fails { identical(self, old self) }
-  claim every id: LayoutId {
-    id == change.target() or identical(@layouts.get(id), (old @layouts).get(id))
-  }
+  claim differs_only_in(change.target(), old self, self)
 
   // A change is accepted exactly when the rules allow it, and then does just what was asked.
   claim succeeds == is_allowed(change, old self)

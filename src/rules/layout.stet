@@ -121,7 +121,8 @@ pub fn Layout.placements(self) -> List<Placement> {
     .sorted_by(placement => (placement.start.bank, placement.start.number))
 }
 
-// A layout's own feeders can always be loaded, and give that layout again.
+// A layout's own feeders can always be loaded, and give that layout again. No command calls this,
+// which is here for its claim.
 pub fn reloads(layout: Layout) -> Bool fails SlotRefusal {
   claim succeeds and result
 

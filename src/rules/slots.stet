@@ -21,6 +21,9 @@ pub data Feeder { reel: Name, width: Width }
 // A feeder, with the first slot that it takes.
 pub data Placement { start: Slot, feeder: Feeder }
 
+// The number of the last slot that the feeder takes. Subtracting first keeps the sum in range.
+pub fn Placement.last_number(self) -> Int { @start.number - 1 + @feeder.width.slots }
+
 // Whether a feeder of this width that starts at `start` takes up `slot`.
 pub spec fn covers(start: Slot, width: Width, slot: Slot) -> Bool {
   slot.bank == start.bank
