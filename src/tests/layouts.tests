@@ -1,11 +1,33 @@
 // The commands that make, change and print a layout, a feeder at a time.
 import server/scenarios { CommandResult, run_command }
-import ./helpers/commands { is_refused, radio_sheet, succeeds, with_crowded_radio, with_radio }
+import ../main { on_new_machine }
+import ./helpers/commands {
+  is_refused, radio_sheet, starts_journal, succeeds, with_crowded_radio, with_radio,
+}
 import ./helpers/disk { files_in }
 
 test "the sheet shows the reels that earlier runs assigned" with scenarios {
   with_radio(() => {
     expect run_command("sheet M1 radio") == CommandResult { stdout: radio_sheet }
+  })
+}
+
+test "the first example in README.md runs as shown" with scenarios {
+  on_new_machine(() => {
+    starts_journal("create M1 radio --banks 8,4")
+    succeeds("assign M1 radio 1:1 LED-red")
+    succeeds("assign M1 radio 1:2 USB-C --double")
+    stdout = """
+      Setup sheet for radio on M1
+
+      Bank  Slots  Feeder  Reel
+      1     1      single  LED-red
+      1     2-3    double  USB-C
+      1     4-8    empty
+      2     1-4    empty
+
+      """
+    expect run_command("sheet M1 radio") == CommandResult { stdout }
   })
 }
 
