@@ -24,8 +24,10 @@
 13. A journal that an earlier build wrote opens with the same layouts, even if a rule has changed.
 
 ## Other rules that a user would notice
-- A machine's first layout fixes its banks, and a sister machine is one with the same banks. A
-  machine that is refitted needs a new name, or its old layouts deleted.
+- A machine's first layout fixes its banks, and they're forgotten when its last layout is deleted.
+  So a machine that is refitted needs a new name, or its old layouts deleted.
+- A copy keeps the product's name. It goes to a sister machine, which is one with the same banks, or
+  to a machine that has no layouts yet, which takes the original's banks.
 - Giving `--banks` more than once exits with 2, even with the same sizes. Other options may be
   repeated, and the last one counts.
 - One reel name may be in two feeders of a layout.
@@ -34,11 +36,7 @@
 - `swap` reports the first of these: a first slot that's empty or doesn't exist, the same of the
   second, one feeder named twice, and the want of room. Two feeders with the same reel and width
   aren't one feeder, so their swap is accepted.
-- A single-width feeder can't swap with the double-width one just after it, since they'd share a
-  slot. `load --replace` can make that change.
 - Assigning to a slot that's taken is refused. To change a reel, remove it and assign the new one.
-- A copy keeps the product's name. A machine that has no layouts yet takes the original's banks, and
-  a machine's banks are forgotten when its last layout is deleted.
 - A name can't be blank, begin or end with a space, or hold a control character. A new one can't
   hold an invisible character either, such as a zero-width space or joiner, but a layout that has
   one in its name can still be used.
@@ -48,16 +46,14 @@
 - `create` and `copy` refuse a machine that no layout has if it looks like one that some layout has.
   `create` does the same for a product, against those on every machine. The exit code is 1, and the
   message gives the spelling in use. A spelling is free once its last layout is deleted.
-- Names are looked up exactly, and reel names aren't compared. An old journal that has both M1 and
-  m1 keeps both, and both can be used, also as a copy's destination.
+- Names are looked up exactly, and only a new machine or product is compared with others. So both M1
+  and m1 in an old journal can be used, also as a copy's destination.
 - `export` quotes a cell only if it holds a comma or a quote.
 - A loaded file's first row is its header, even if it's blank. Only the four columns can't be
-  repeated. Cells in the header's other columns are ignored, but a row that has only such cells
-  isn't empty, and is bad. A comma at the header's end makes one more column, which has no name.
-- Any white space around a cell's text is dropped, inside or outside its quotes. A quote in the
-  middle of an unquoted cell is part of its text. Text after a closing quote, or a carriage return
-  that's outside quotes and ends no line, makes a row bad in whichever column it is. Inside the
-  quotes of an ignored cell, a carriage return is allowed.
+  repeated. A row that only has text in the header's other columns isn't empty, and is bad. A comma
+  at the header's end makes one more column, which has no name.
+- A quote in the middle of an unquoted cell is part of its text. Text after a closing quote, or a
+  carriage return that's outside quotes and ends no line, makes a row bad in whichever column it is.
 - A bad row gets one reason, and takes no slot from the rows below it. Text past the header's end
   is reported ahead of a missing or malformed cell. Rows count as in a spreadsheet: an empty one
   counts, and a line break inside a cell doesn't.
@@ -68,26 +64,21 @@
 - In a changeover, a feeder stays if both layouts have the same reel and width at the same first
   slot. Notes link the others that have the same reel and width, paired in slot order.
 - A change that succeeds prints nothing, except that the first one in a folder says that it has
-  started a journal. Only `create` starts one, and one that fails to save its layout doesn't count.
-- Where there's no journal, every other command exits with 3, names the folder and makes nothing.
-  A journal whose layouts have all been deleted is still a journal.
+  started a journal. A `create` that fails to save its layout hasn't started one, but a journal
+  whose layouts have all been deleted is still a journal.
 - A file in the folder's place, or a link that leads nowhere, stops every command with exit code 3.
-- After exit code 3 a change wasn't made, unless the message says that it may or may not be saved.
-- On a full disk that only refuses writes, the commands that only print still do, with exit code 0.
-  If it fails a sync, they exit with 3. If the journal has no room to recover, every command warns
-  on standard error that an earlier failed change may show now and be gone after a power cut. The
-  warning isn't on the sheet itself.
+- If a full disk leaves the journal no room to recover, every command warns on standard error that
+  an earlier failed change may show now and be gone after a power cut. The warning isn't on the
+  sheet itself, which prints with exit code 0 unless the disk fails a sync. Then it exits with 3.
 - Commands on one folder wait their turn, with no time limit.
 - If a folder is replaced while a command waits its turn, the command uses the new one. If that
   happens as it opens the journal, it exits with 3, even if it only prints.
 - A journal belongs to one account: its files are private to the user who created them. Commands
   that only print need to write them too, because they finish the recovery from a crash first. So a
   read-only backup has to be copied before it can be read.
-- A damaged last_change stops every command with exit code 3, even if the layouts are all there,
-  since nothing then shows that they are.
-- A journal that has lost its smaller log file is refused while last_change is there. Without
-  last_change it opens, and the file is made anew.
+- A damaged last_change, or a lost log file that held no changes, stops every command with exit code
+  3, even though the layouts are all there. Once last_change is deleted the journal opens, and a
+  lost log file is made anew.
 - A change that was journaled, but couldn't be noted in last_change, exits with 3 and says that it
   may or may not be saved. The next command notes it, or warns on standard error that it can't. An
   older journal that has no such file yet gets one with its next change.
-- Once this build has changed a journal, going back to an earlier build isn't supported.
