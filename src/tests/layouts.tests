@@ -125,6 +125,35 @@ test "a swap that leaves a double-width feeder no room says why, in either order
   })
 }
 
+test "in a run of changes, the sheet shows just those that were accepted" with scenarios {
+  on_new_machine(() => {
+    starts_journal("create M1 radio --banks 4,3")
+    succeeds("assign M1 radio 1:2 USB-C --double")
+    is_refused(
+      "assign M1 radio 2:3 HDMI --double",
+      "a double-width feeder can't start at 2:3, the last slot of its bank",
+    )
+    succeeds("move M1 radio 1:3 1:3")
+    succeeds("assign M1 radio 1:2 10k")
+    is_refused("swap M1 radio 1:2 1:4", "after the swap, both feeders would take up slot 1:3")
+    is_refused(
+      "delete M1 radio",
+      "the layout for radio on M1 still has feeders, so it takes --force",
+    )
+    stdout = """
+      Setup sheet for radio on M1
+
+      Bank  Slots  Feeder  Reel
+      1     1      empty
+      1     2      single  10k
+      1     3-4    double  USB-C
+      2     1-3    empty
+
+      """
+    expect run_command("sheet M1 radio") == CommandResult { stdout }
+  })
+}
+
 test "a layout is copied to a sister machine" with scenarios {
   with_radio(() => {
     succeeds("copy M1 radio M2")
