@@ -9,7 +9,7 @@ const old_journals = embed "../../../old_journals/"
 pub const first_build = "27e0c95"
 
 // Returns a file of old_journals/, as text.
-pub fn sample_text(path: Str) -> Text {
+fn sample_text(path: Str) -> Text {
   (_, contents) = old_journals.first_where(((name, _)) => name == path) else panic("no {path}")
   contents.utf8_lossy()
 }
